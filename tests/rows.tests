@@ -1,0 +1,26 @@
+// The records that the tests share. A row's fields are named a, b, c and so on.
+
+import big { Integer }
+import miner { Condition, Finding, Rule, Term, Value }
+
+pub type Row = List<Value>
+
+pub fn cell(row: Row, field: Str) -> Value { row[Int(field[0] - 'a')] }
+
+pub fn row_of(numbers: [Int]) -> Row { numbers.map(n => Value.integer(n)) }
+
+// A row whose first field is a category.
+pub fn labeled(label: Str, numbers: [Int]) -> Row { [Value.category(label)] + row_of(numbers) }
+
+pub fn everywhere(rule: Rule) -> Finding { Finding { rule, support: 1 } }
+
+pub fn when(field: Str, category: Str, rule: Rule) -> Finding {
+  Finding { condition: Condition { field, category }, rule, support: 1 }
+}
+
+pub fn linear(terms: [(Int, Str)], constant: Int) -> Rule {
+  :linear(
+    terms.map(((coefficient, field)) => Term { coefficient: Integer.from_int(coefficient), field }),
+    Integer.from_int(constant),
+  )
+}
