@@ -4,6 +4,7 @@ import big { Integer }
 import json { Json }
 
 import ./exact_sum { ExactSum }
+import ./wording
 
 // What an accessor returns for one field of one record.
 pub type Value = integer(Int) | category(Text)
@@ -28,6 +29,15 @@ pub data Condition { field: Text, category: Text }
 pub data Finding { condition: Condition? = none, rule: Rule, support: Size }
 
 pub Finding is Json
+pub Rule is Json
+
+pub Finding is Shown {
+  fn text(self) -> Text { wording.finding_text(self) }
+}
+
+pub Rule is Shown {
+  fn text(self) -> Text { wording.rule_text(self) }
+}
 
 // A finding is not_applicable to a record that doesn't meet its condition, which isn't a fault.
 pub type Verdict = holds | broken | not_applicable

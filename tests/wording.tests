@@ -1,0 +1,33 @@
+import miner { Finding, Rule }
+
+import ./rows { linear, when }
+
+test "ranges and orderings read as comparisons" {
+  expect "{Rule.range("age", -1, 9)}" == "-1 <= age <= 9"
+  expect "{Rule.range("age", 4, 4)}" == "age = 4"
+  expect "{Rule.ordering("start", "end", true)}" == "start < end"
+  expect "{Rule.ordering("start", "end", false)}" == "start <= end"
+}
+
+test "categories are quoted, so that a finding stays on one line" {
+  expect "{Rule.one_of("kind", Set<Text>.of(["sale"]))}" == `kind is "sale"`
+  expect "{Rule.one_of("kind", Set<Text>.of(["", "a, b\n"]))}" == `kind is one of "", "a, b\n"`
+}
+
+test "a linear relation is solved for its last field" {
+  expect "{linear([(-1, "net"), (-1, "tax"), (1, "total")], 0)}" == "total = net + tax"
+  expect "{linear([(1, "used"), (1, "free")], 100)}" == "free = 100 - used"
+  expect "{linear([(-9, "c"), (5, "f")], 160)}" == "5*f = 9*c + 160"
+  expect "{linear([(2, "x"), (1, "y")], -1)}" == "y = -2*x - 1"
+}
+
+test "rules that only a person would write can be shown too" {
+  expect "{linear([], 3)}" == "0 = 3"
+  expect "{linear([(0, "x"), (-1, "y")], 0)}" == "-y = 0"
+  expect "{Rule.one_of("kind", Set())}" == "kind has no allowed category"
+}
+
+test "a finding shows its condition and its support" {
+  expect "{Finding { rule: :range("tax", 0, 5), support: 12 }}" == "0 <= tax <= 5 (12 samples)"
+  expect "{when("kind", "gift", :range("tax", 0, 0))}" == `when kind is "gift": tax = 0 (1 sample)`
+}
