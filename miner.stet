@@ -4,6 +4,13 @@
 pub module
 
 import ./src/findings
+import ./src/options as search_options
+import ./src/search
+import ./src/table { Table }
+
+pub type Limit = search_options.Limit
+
+pub type Support = search_options.Support
 
 pub type Value = findings.Value
 pub type Finding = findings.Finding
@@ -11,6 +18,29 @@ pub type Condition = findings.Condition
 pub type Rule = findings.Rule
 pub type Term = findings.Term
 pub type Verdict = findings.Verdict
+pub type Options = search_options.Options
+pub type MixedField = table.MixedField
+
+pub data Report { findings: List<Finding> }
+
+// Returns what seems always to be true of the samples. `accessor` is called once for each sample
+// and field.
+pub fn mine<Record, E>(
+  samples: [Record],
+  fields: [Str],
+  accessor: fn(Record, Str) -> Value fails E,
+  options: Options = Options {},
+) -> Report fails E | MixedField {
+  values = Table.read(samples, fields, accessor)
+  found = search.propose(values, options)
+
+  // The search isn't proved, so nothing that it proposes is returned without being tried.
+  if not found.all(finding => values.confirms(finding)) {
+    panic("the miner proposed a finding that its samples don't bear out")
+  }
+
+  Report { findings: found }
+}
 
 // Returns the findings that a record breaks, in the order that they were given.
 pub fn violations<Record, E>(

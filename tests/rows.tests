@@ -1,7 +1,7 @@
 // The records that the tests share. A row's fields are named a, b, c and so on.
 
 import big { Integer }
-import miner { Condition, Finding, Rule, Term, Value }
+import miner { Condition, Finding, Options, Report, Rule, Term, Value }
 
 pub type Row = List<Value>
 
@@ -23,4 +23,14 @@ pub fn linear(terms: [(Int, Str)], constant: Int) -> Rule {
     terms.map(((coefficient, field)) => Term { coefficient: Integer.from_int(coefficient), field }),
     Integer.from_int(constant),
   )
+}
+
+pub fn mine_rows(rows: [Row], options: Options = Options { min_support: 1 }) -> Report {
+  width = rows.first()?.size else 0
+  miner.mine(rows, ["a", "b", "c", "d", "e", "f"][..width], cell, options)
+}
+
+// Each finding as it reads, without its support.
+pub fn statements(report: Report) -> List<Text> {
+  report.findings.map(finding => "{"{finding}".cut_last('(').0.trim_end()}")
 }

@@ -1,0 +1,59 @@
+import miner { MixedField, Options, Value }
+
+import ./rows { Row, cell, labeled, mine_rows, row_of, statements }
+
+test "a range runs from the least value to the greatest" {
+  expect statements(mine_rows([row_of([4]), row_of([-2]), row_of([9])])) == ["-2 <= a <= 9"]
+  expect statements(mine_rows([row_of([4]), row_of([4])])) == ["a = 4"]
+}
+
+test "categories are listed in order, unless there are too many" {
+  rows = ["cash", "card", "cash", "bank"].map(label => labeled(label, []))
+  expect statements(mine_rows(rows, Options { min_support: 4, max_categories: 3 }))
+    == [`a is one of "bank", "card", "cash"`]
+
+  expect mine_rows(rows, Options { min_support: 4, max_categories: 2 }).findings.is_empty()
+}
+
+test "a finding needs as many samples as the threshold" {
+  rows = [row_of([1]), row_of([1]), row_of([2])]
+  expect mine_rows(rows, Options { min_support: 3 }).findings.map(found => found.support) == [3]
+  expect mine_rows(rows, Options { min_support: 4 }).findings.is_empty()
+}
+
+test "nothing is found without samples or without fields" {
+  options = Options { min_support: 1 }
+  expect miner.mine(List<Row>(), ["a"], cell, options).findings.is_empty()
+  expect miner.mine([row_of([1])], [], cell, options).findings.is_empty()
+}
+
+test "a field of both kinds is refused, whichever sample comes first" {
+  rows = [row_of([1, 2]), [:integer(1), :category("n/a")], labeled("x", [2])]
+  expect mine_rows(rows) fails MixedField { field: "a" }
+  expect mine_rows(rows.reversed()) fails MixedField { field: "a" }
+}
+
+test "each value is read once, even if its field is named twice" {
+  var reads = 0
+  report = miner.mine(
+    [3, 5],
+    ["n", "n"],
+    (n, _) => {
+      reads += 1
+      Value.integer(n)
+    },
+    Options { min_support: 1 },
+  )
+
+  expect reads == 2 and statements(report) == ["3 <= n <= 5"]
+}
+
+data NotANumber {}
+
+test "an accessor's failure ends the mining" {
+  expect miner.mine(
+    ["1", "one"],
+    ["n"],
+    (text, _) => Value.integer(text.to_int() else fail NotANumber {}),
+  ) fails NotANumber {}
+}
