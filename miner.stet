@@ -3,6 +3,7 @@
 
 pub module
 
+import ./src/budget { Budget }
 import ./src/findings
 import ./src/options as search_options
 import ./src/search
@@ -21,7 +22,12 @@ pub type Verdict = findings.Verdict
 pub type Options = search_options.Options
 pub type MixedField = table.MixedField
 
-pub data Report { findings: List<Finding> }
+pub data Report {
+  findings: List<Finding>,
+  candidates_tried: Int,
+  // False if max_candidates stopped the search. The findings still hold, but there may be more.
+  is_complete: Bool,
+}
 
 // Returns what seems always to be true of the samples. `accessor` is called once for each sample
 // and field.
@@ -31,15 +37,21 @@ pub fn mine<Record, E>(
   accessor: fn(Record, Str) -> Value fails E,
   options: Options = Options {},
 ) -> Report fails E | MixedField {
+  claim if succeeds { result.candidates_tried <= options.max_candidates }
+  claim if succeeds {
+    result.is_complete or result.candidates_tried == options.max_candidates
+  }
+
   values = Table.read(samples, fields, accessor)
-  found = search.propose(values, options)
+  var budget = Budget(options.max_candidates)
+  found = search.propose(values, options, edit budget)
 
   // The search isn't proved, so nothing that it proposes is returned without being tried.
   if not found.all(finding => values.confirms(finding)) {
     panic("the miner proposed a finding that its samples don't bear out")
   }
 
-  Report { findings: found }
+  Report { findings: found, candidates_tried: budget.spent, is_complete: not budget.has_refused }
 }
 
 // Returns the findings that a record breaks, in the order that they were given.

@@ -4,6 +4,9 @@ pub type Limit = Int where it >= 0
 pub data Options {
   // A finding is withheld unless at least this many samples meet its condition.
   min_support: Support = 10,
+  // The search stops after this many candidates. A candidate is one set of fields, looked at in
+  // one group of samples.
+  max_candidates: Limit = 1_000_000,
   // The most categories that one finding may list. A field with more is probably free text or an
   // id, and a list of those would flag every new record.
   max_categories: Limit = 16,

@@ -1,23 +1,49 @@
 // Proposes the rules that some rows of a table obey.
 
+import ./budget { Budget }
 import ./findings { Finding, Rule }
 import ./options { Options }
+import ./subsets
 import ./table { Table }
 
-pub fn propose(table: Table, options: Options) -> List<Finding> {
-  var found = List<Finding>()
-  if table.size < options.min_support { return found }
+// An integer field's values in the rows that are being searched.
+data Series { field: Text, values: List<Int> }
 
+pub fn propose(table: Table, options: Options, edit budget: Budget) -> List<Finding> {
+  if table.size < options.min_support { return [] }
+
+  var rules = List<Rule>(), numbers = List<Series>()
   for field, column in table.columns {
-    rule: Rule? = match column {
-      :integers(values) => range_of(field, values)
-      :categories(values) => categories_of(field, values, options.max_categories)
-    }
+    if not budget.spend() { break }
 
-    if rule is some(known) { found.push(Finding { rule: known, support: table.size }) }
+    match column {
+      :integers(values) => {
+        rules.push(range_of(field, values))
+        numbers.push(Series { field, values })
+      }
+      :categories(values) => if categories_of(field, values, options.max_categories) is some(rule) {
+        rules.push(rule)
+      }
+    }
   }
 
-  found
+  each_candidate(numbers.size, 2, edit budget, pair => {
+    if ordering_of(numbers[pair[0]], numbers[pair[1]]) is some(rule) { rules.push(rule) }
+    if ordering_of(numbers[pair[1]], numbers[pair[0]]) is some(rule) { rules.push(rule) }
+  })
+
+  rules.map(rule => Finding { rule, support: table.size })
+}
+
+// Visits each way to choose `size` positions out of 0..count, for as long as the budget lasts.
+fn each_candidate(count: Size, size: Size, edit budget: Budget, visit: fn([Size])) {
+  if size > count { return }
+
+  var chosen = subsets.first(size)
+  while budget.spend() {
+    visit(chosen)
+    if not subsets.advance(edit chosen, count) { return }
+  }
 }
 
 fn range_of(field: Str, values: [Int]) -> Rule {
@@ -39,4 +65,15 @@ fn categories_of(field: Str, values: [Text], max_categories: Int) -> Rule? {
 
   // A Set remembers its order, which mustn't be that of the samples.
   :one_of(field, Set.of(seen.keys().sorted()))
+}
+
+// The strongest of left < right and left <= right that holds.
+fn ordering_of(left: Series, right: Series) -> Rule? {
+  var is_strict = true
+  for row, value in left.values {
+    if value > right.values[row] { return none }
+    if value == right.values[row] { is_strict = false }
+  }
+
+  :ordering(left.field, right.field, is_strict)
 }

@@ -57,3 +57,13 @@ test "an accessor's failure ends the mining" {
     (text, _) => Value.integer(text.to_int() else fail NotANumber {}),
   ) fails NotANumber {}
 }
+
+fn orderings(rows: [Row]) -> List<Text> {
+  mine_rows(rows).findings.filter(found => found.rule is :ordering(..)).map(found => "{found.rule}")
+}
+
+test "an ordering is strict unless some sample ties" {
+  expect orderings([row_of([1, 2]), row_of([5, 9]), row_of([3, 4])]) == ["a < b"]
+  expect orderings([row_of([2, 1]), row_of([9, 9]), row_of([4, 0])]) == ["b <= a"]
+  expect orderings([row_of([1, 2]), row_of([5, 9]), row_of([4, 3])]).is_empty()
+}

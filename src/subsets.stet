@@ -1,0 +1,29 @@
+// Steps through the ways to choose some positions out of 0..count. The subsets of the first n
+// positions all come before any that has a later one, so a search that's cut short has still
+// finished with the first fields.
+
+pub fn first(size: Size) -> List<Size> { List.filled_by(size, i => Size(i)) }
+
+// Moves on to the next subset, or returns false after the last. Each is in rising order.
+pub fn advance(edit chosen: [Size], count: Size) -> Bool {
+  for i in 0..chosen.size {
+    bound = if i + 1 < chosen.size { chosen[i + 1] } else { count }
+    if chosen[i] + 1 < bound {
+      chosen[i] += 1
+      for earlier in 0..i { chosen[earlier] = earlier }
+      return true
+    }
+  }
+
+  false
+}
+
+test "every subset comes once, with the earlier positions first" {
+  var chosen = first(3), seen = List<Text>()
+  loop {
+    seen.push(chosen.map(at => "{at}").join(""))
+    if not advance(edit chosen, 5) { break }
+  }
+
+  expect seen == ["012", "013", "023", "123", "014", "024", "124", "034", "134", "234"]
+}
