@@ -7,6 +7,8 @@ pub data Options {
   // The search stops after this many candidates. A candidate is one set of fields, looked at in
   // one group of samples.
   max_candidates: Limit = 1_000_000,
+  // The most fields in one linear relation. Below 2, none are looked for.
+  max_linear_fields: Limit = 3,
   // The most categories that one finding may list. A field with more is probably free text or an
   // id, and a list of those would flag every new record.
   max_categories: Limit = 16,

@@ -3,11 +3,9 @@
 import ./budget { Budget }
 import ./findings { Finding, Rule }
 import ./options { Options }
+import ./relations { RelationFinder, Series }
 import ./subsets
 import ./table { Table }
-
-// An integer field's values in the rows that are being searched.
-data Series { field: Text, values: List<Int> }
 
 pub fn propose(table: Table, options: Options, edit budget: Budget) -> List<Finding> {
   if table.size < options.min_support { return [] }
@@ -19,7 +17,7 @@ pub fn propose(table: Table, options: Options, edit budget: Budget) -> List<Find
     match column {
       :integers(values) => {
         rules.push(range_of(field, values))
-        numbers.push(Series { field, values })
+        numbers.push(Series(field, values))
       }
       :categories(values) => if categories_of(field, values, options.max_categories) is some(rule) {
         rules.push(rule)
@@ -27,17 +25,28 @@ pub fn propose(table: Table, options: Options, edit budget: Budget) -> List<Find
     }
   }
 
-  each_candidate(numbers.size, 2, edit budget, pair => {
-    if ordering_of(numbers[pair[0]], numbers[pair[1]]) is some(rule) { rules.push(rule) }
-    if ordering_of(numbers[pair[1]], numbers[pair[0]]) is some(rule) { rules.push(rule) }
-  })
+  // Pairs are always tried, for their orderings.
+  var finder = RelationFinder()
+  for size in 2..=min(max(options.max_linear_fields, 2), numbers.size) {
+    each_candidate(numbers.size, size, edit budget, chosen => {
+      if chosen is [a, b] {
+        if ordering_of(numbers[a], numbers[b]) is some(rule) { rules.push(rule) }
+        if ordering_of(numbers[b], numbers[a]) is some(rule) { rules.push(rule) }
+      }
+
+      if size <= options.max_linear_fields
+          and finder.relation_among(numbers, chosen) is some(rule) {
+        rules.push(rule)
+      }
+    })
+  }
 
   rules.map(rule => Finding { rule, support: table.size })
 }
 
 // Visits each way to choose `size` positions out of 0..count, for as long as the budget lasts.
 fn each_candidate(count: Size, size: Size, edit budget: Budget, visit: fn([Size])) {
-  if size > count { return }
+  require size <= count
 
   var chosen = subsets.first(size)
   while budget.spend() {

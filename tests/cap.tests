@@ -2,7 +2,7 @@ import miner { Options, Report }
 
 import ./rows { mine_rows, row_of, statements }
 
-// These have three fields and three pairs to try.
+// These have three fields, three pairs and one triple to try.
 fn capped(max_candidates: Size) -> Report {
   rows = [row_of([1, 2, 9]), row_of([5, 9, 0]), row_of([3, 4, 4]), row_of([2, 7, 1])]
   mine_rows(rows, Options { min_support: 1, max_candidates })
@@ -17,6 +17,6 @@ test "the cap stops the search, and the report says so" {
 
 test "a search that needs exactly its cap is complete" {
   needed = capped(1000).candidates_tried
-  expect needed == 6
+  expect needed == 7
   expect capped(needed).is_complete and not capped(needed - 1).is_complete
 }

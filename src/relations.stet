@@ -1,0 +1,97 @@
+// Finds the exact linear relation among a few fields, if they have one.
+//
+// A weighted sum of fields is constant exactly when its variance is zero, that is, when the weights
+// are a null vector of the fields' covariance matrix. So the samples are read once for each pair of
+// fields, and a larger candidate only costs a small elimination. It's all done in whole numbers.
+
+import big { Integer }
+
+import ./divisors { common_divisor, exact_quotient }
+import ./exact_sum { ExactSum }
+import ./findings { Rule, Term }
+
+// An integer field's values in the rows that are being searched. There's at least one.
+pub data Series { field: Text, values: List<Int>, total: i128 }
+
+pub fn Series.new(field: Str, take values: List<Int>) -> Series {
+  total = values.sum(value => i128(value))
+  Series { field, values, total }
+}
+
+// Remembers the covariance of each pair of positions in one list of Series. They're only worked out
+// when a candidate needs them, so that the cap limits this work too.
+pub type RelationFinder { covariances: Map<(Size, Size), Integer> }
+
+pub fn RelationFinder.new() -> RelationFinder { RelationFinder { covariances: Map() } }
+
+// Returns the relation that needs every one of the chosen fields. It's in lowest terms, and its
+// last coefficient is positive. If fewer of them are already related, this is none, since any
+// relation among them all then follows from smaller ones.
+pub fn RelationFinder.relation_among(edit self, numbers: [Series], chosen: [Size]) -> Rule? {
+  var matrix = List<List<Integer>>()
+  for row, a in chosen {
+    matrix.push(
+      chosen[row..].map(
+        b => copy @covariances.get_or_insert_by((a, b), () => covariance(numbers[a], numbers[b]))
+      )
+    )
+  }
+
+  weights = try null_vector(matrix)
+  if weights.any(weight => weight.is_zero()) { return none }
+
+  var terms = List<Term>(), constant = ExactSum()
+  for at, coefficient in in_lowest_terms(weights) {
+    series = numbers[chosen[at]]
+    terms.push(Term { coefficient, field: series.field })
+    constant.add_big_product(coefficient, series.values[0])
+  }
+
+  :linear(terms, constant.total())
+}
+
+// The covariance times the square of the number of rows, which makes it a whole number.
+fn covariance(a: Series, b: Series) -> Integer {
+  var products = ExactSum()
+  for row, value in a.values { products.add_product(value, b.values[row]) }
+
+  totals = Integer.from_i128(a.total).mul(Integer.from_i128(b.total))
+  products.total().mul_int(a.values.size).sub(totals)
+}
+
+// Solves a covariance matrix by Bareiss's elimination, in which every division is exact. The matrix
+// is symmetric, so each row starts at the diagonal. Returns none unless the last pivot is the first
+// to be zero. No pivot can be negative, so the last weight is positive.
+fn null_vector(take rows: List<List<Integer>>) -> List<Integer>? {
+  var matrix = rows, previous_pivot = Integer.from_int(1)
+  last = matrix.size - 1
+  for step in 0..last {
+    if matrix[step][0].is_zero() { return none }
+
+    for row in step + 1..=last {
+      for column in row..=last {
+        scaled = matrix[row][column - row].mul(matrix[step][0])
+        crossed = matrix[step][row - step].mul(matrix[step][column - step])
+        matrix[row][column - row] = exact_quotient(scaled.sub(crossed), previous_pivot)
+      }
+    }
+
+    previous_pivot = matrix[step][0]
+  }
+
+  if not matrix[last][0].is_zero() { return none }
+
+  var weights: List<Integer> = [previous_pivot]
+  for row in reverse matrix[..last] {
+    var rest = Integer.from_int(0)
+    for at, weight in weights { rest = rest.add(row[at + 1].mul(weight)) }
+    weights.insert(0, exact_quotient(rest.neg(), row[0]))
+  }
+
+  weights
+}
+
+fn in_lowest_terms(weights: [Integer]) -> List<Integer> {
+  divisor = common_divisor(weights)
+  weights.map(weight => exact_quotient(weight, divisor))
+}

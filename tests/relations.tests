@@ -1,0 +1,60 @@
+import big { Integer }
+import miner { Options }
+
+import ./rows { Row, linear, mine_rows, row_of }
+
+fn relations(rows: [Row], max_linear_fields: Size = 3) -> List<Text> {
+  report = mine_rows(rows, Options { min_support: 1, max_linear_fields })
+  report.findings.filter(found => found.rule is :linear(..)).map(found => "{found.rule}")
+}
+
+// Eight rows made from three numbers that aren't related to each other.
+fn made_by(make: fn(Int, Int, Int) -> Row) -> List<Row> {
+  List.filled_by(8, i => make(i, i * i % 7, i * i * i % 11))
+}
+
+test "a relation is found in lowest terms" {
+  expect relations(made_by((x, _, _) => row_of([x, x]))) == ["b = a"]
+  expect relations(made_by((x, _, _) => row_of([5 * x, 9 * x + 32]))) == ["5*b = 9*a + 160"]
+  expect relations(made_by((x, y, _) => row_of([x, y, x + y]))) == ["c = a + b"]
+  expect relations(made_by((x, y, _) => row_of([6 * x, 4 * y, 7 - x - y])))
+    == ["12*c = 84 - 2*a - 3*b"]
+}
+
+test "one sample that's off by one rules a relation out" {
+  var rows = made_by((x, y, _) => row_of([x << 58, y, (x << 58) + y]))
+  expect relations(rows) == ["c = a + b"]
+  rows.insert(each(0, 4, 8), row_of([1 << 62, 1, 1 << 62]))
+  expect relations(rows).is_empty()
+}
+
+test "a relation has no field that it doesn't need" {
+  expect relations(made_by((x, y, _) => row_of([x, y, 2 * x]))) == ["c = 2*a"]
+  expect relations(made_by((x, y, _) => row_of([x, 7, y]))).is_empty()
+}
+
+test "the caller chooses how many fields a relation may have" {
+  rows = made_by((x, y, z) => row_of([x, y, z, x + y - 2 * z, -x]))
+  expect relations(rows, each(0, 1)).is_empty()
+  expect relations(rows, each(2, 3)) == ["e = -a"]
+  expect relations(rows, 4).has("d = a + b - 2*c")
+}
+
+test "a relation is exact at the ends of Int" {
+  (low, high) = (Int.min_value(), Int.max_value())
+  expect relations([row_of([low, high]), row_of([high, low]), row_of([0, -1])]) == ["b = -a - 1"]
+  expect relations([row_of([low, 0]), row_of([high, 1])])
+    == ["18446744073709551615*b = a + 9223372036854775808"]
+}
+
+test "a sum that only holds by wrapping around isn't a relation" {
+  rows = made_by((x, y, _) => row_of([Int.max_value() - x, y, (Int.max_value() - x) +% y]))
+  expect relations(rows).is_empty()
+}
+
+test "any planted relation is found" (p: i32, q: i32, offset: i32) {
+  if p == 0 or q == 0 { return }
+  rows = made_by((x, y, _) => row_of([x, y, p * x + q * y + offset]))
+  planted = linear([(-Int(p), "a"), (-Int(q), "b"), (1, "c")], offset)
+  expect mine_rows(rows).findings.any(found => found.rule == planted)
+}
