@@ -43,11 +43,12 @@ pub fn mine<Record, E>(
   }
 
   values = Table.read(samples, fields, accessor)
+  groups = values.groups(options.min_support)
   var budget = Budget(options.max_candidates)
-  found = search.propose(values, options, edit budget)
+  found = search.propose(values, groups, options, edit budget)
 
   // The search isn't proved, so nothing that it proposes is returned without being tried.
-  if not found.all(finding => values.confirms(finding)) {
+  if not found.all(finding => values.confirms(groups, finding)) {
     panic("the miner proposed a finding that its samples don't bear out")
   }
 

@@ -62,8 +62,11 @@ pub fn Finding.check<Record, E>(
   if @rule.holds(record, accessor) { :holds } else { :broken }
 }
 
-fn Rule.holds<Record, E>(self, record: Record, accessor: fn(Record, Str) -> Value fails E) -> Bool
-    fails E {
+internal fn Rule.holds<Record, E>(
+  self,
+  record: Record,
+  accessor: fn(Record, Str) -> Value fails E,
+) -> Bool fails E {
   claim if every field: Str { accessor(record, field) succeeds } {
     succeeds and result == @is_true_of(field => accessor(record, field))
   }

@@ -1,32 +1,63 @@
-// Proposes the rules that some rows of a table obey.
+// Proposes the rules that each group of a table's rows obeys.
 
 import ./budget { Budget }
-import ./findings { Finding, Rule }
+import ./findings { Condition, Finding, Rule }
 import ./options { Options }
 import ./relations { RelationFinder, Series }
 import ./subsets
-import ./table { Table }
+import ./table { Groups, Table }
 
-pub fn propose(table: Table, options: Options, edit budget: Budget) -> List<Finding> {
-  if table.size < options.min_support { return [] }
+// Searches the groups in turn, for as long as the budget lasts.
+pub fn propose(
+  table: Table,
+  groups: Groups,
+  options: Options,
+  edit budget: Budget,
+) -> List<Finding> {
+  var found = List<Finding>()
+  for condition, rows in groups {
+    (single, numbers) = search_single_fields(table, condition, rows, options, edit budget)
+    for rule in single + search_field_sets(numbers, options, edit budget) {
+      found.push(Finding { condition, rule, support: rows.size })
+    }
+  }
 
+  found
+}
+
+// Returns the rules about one field, and the values of the integer fields that were reached.
+fn search_single_fields(
+  table: Table,
+  condition: Condition?,
+  rows: [Size],
+  options: Options,
+  edit budget: Budget,
+) -> (List<Rule>, List<Series>) {
   var rules = List<Rule>(), numbers = List<Series>()
   for field, column in table.columns {
+    if condition?.field == field { continue }
     if not budget.spend() { break }
 
     match column {
       :integers(values) => {
-        rules.push(range_of(field, values))
-        numbers.push(Series(field, values))
+        series = Series(field, rows.map(row => values[row]))
+        rules.push(range_of(series))
+        numbers.push(series)
       }
-      :categories(values) => if categories_of(field, values, options.max_categories) is some(rule) {
+      :categories(values) => if categories_of(field, values, rows, options) is some(rule) {
         rules.push(rule)
       }
     }
   }
 
+  (rules, numbers)
+}
+
+// Returns the orderings and linear relations, trying smaller sets of fields first.
+fn search_field_sets(numbers: [Series], options: Options, edit budget: Budget) -> List<Rule> {
+  var rules = List<Rule>(), finder = RelationFinder()
+
   // Pairs are always tried, for their orderings.
-  var finder = RelationFinder()
   for size in 2..=min(max(options.max_linear_fields, 2), numbers.size) {
     each_candidate(numbers.size, size, edit budget, chosen => {
       if chosen is [a, b] {
@@ -41,7 +72,7 @@ pub fn propose(table: Table, options: Options, edit budget: Budget) -> List<Find
     })
   }
 
-  rules.map(rule => Finding { rule, support: table.size })
+  rules
 }
 
 // Visits each way to choose `size` positions out of 0..count, for as long as the budget lasts.
@@ -55,21 +86,21 @@ fn each_candidate(count: Size, size: Size, edit budget: Budget, visit: fn([Size]
   }
 }
 
-fn range_of(field: Str, values: [Int]) -> Rule {
-  var low = values[0], high = values[0]
-  for value in values {
+fn range_of(series: Series) -> Rule {
+  var low = series.values[0], high = series.values[0]
+  for value in series.values {
     low = min(low, value)
     high = max(high, value)
   }
 
-  :range(field, low, high)
+  :range(series.field, low, high)
 }
 
-fn categories_of(field: Str, values: [Text], max_categories: Int) -> Rule? {
+fn categories_of(field: Str, values: [Text], rows: [Size], options: Options) -> Rule? {
   var seen = Set<Text>()
-  for value in values {
-    seen.add(value)
-    if seen.size > max_categories { return none }
+  for row in rows {
+    seen.add(values[row])
+    if seen.size > options.max_categories { return none }
   }
 
   // A Set remembers its order, which mustn't be that of the samples.

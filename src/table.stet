@@ -1,6 +1,6 @@
 // The samples' values, read once and kept by column. A row is a sample's position.
 
-import ./findings { Finding, Value }
+import ./findings { Condition, Finding, Value }
 
 pub type Column = integers(List<Int>) | categories(List<Text>)
 
@@ -54,11 +54,32 @@ pub fn Table.value(self, row: Size, field: Str) -> Value {
   }
 }
 
-// Whether every sample passes the finding, and its support is right.
-pub fn Table.confirms(self, finding: Finding) -> Bool {
-  for row in 0..@size {
-    if finding.check(row, (at, field) => @value(at, field)) != :holds { return false }
+// The rows that meet each condition. Every row meets `none`.
+pub type Groups = Map<Condition?, List<Size>>
+
+// Returns the groups that have enough rows, with the largest first. Ties go by the order of the
+// fields and then by category, so that the samples' order plays no part.
+pub fn Table.groups(self, min_support: Int) -> Groups {
+  all_rows = List.filled_by(@size, row => Size(row))
+  var groups = List<(Condition?, List<Size>)>()
+  if @size >= min_support { groups.push((none, all_rows)) }
+
+  for field, column in @columns {
+    :categories(values) = column else continue
+    by_category = all_rows.group_by(row => values[row])
+    for category in by_category.keys().sorted() {
+      rows = by_category[category]
+      if rows.size >= min_support { groups.push((Condition { field, category }, rows)) }
+    }
   }
 
-  finding.support == @size
+  groups.sort_by_int(((_, rows)) => -rows.size)
+  Map.of_pairs(groups)
+}
+
+// Whether the finding's support is the size of its group, and each row there passes it.
+pub fn Table.confirms(self, groups: Groups, finding: Finding) -> Bool {
+  rows = groups.get(finding.condition) else return false
+  finding.support == rows.size
+    and rows.all(row => finding.rule.holds(row, (at, field) => @value(at, field)))
 }
