@@ -1,0 +1,66 @@
+// The rules in NOTES.md, tried on generated samples with any Ints and any options.
+
+import json
+import miner { Options }
+import random
+
+import ./rows { Row, cell, mine_rows, row_of }
+
+type Label = red | green | blue
+type Few = Int where 0 <= it <= 5
+
+data Sample { first: Label, second: Label, x: Int, y: Int, z: Few }
+type Samples = List<Sample> where it.size <= 24
+
+// The last field is a sum, unless that wraps around.
+fn Sample.row(self) -> Row {
+  [:category(@first.name), :category(@second.name)] + row_of([@x, @y, @z, @x +% @z])
+}
+
+data Settings {
+  extra_support: Few,
+  max_candidates: u8,
+  max_linear_fields: Few,
+  max_categories: Few,
+}
+
+fn Settings.options(self) -> Options {
+  Options {
+    min_support: 1 + @extra_support,
+    max_candidates: @max_candidates,
+    max_linear_fields: @max_linear_fields,
+    max_categories: @max_categories,
+  }
+}
+
+test "no sample is flagged, and support counts the samples that a finding judges" (
+  samples: Samples,
+  settings: Settings,
+) {
+  rows = samples.map(sample => sample.row())
+  findings = mine_rows(rows, settings.options()).findings
+  for row in rows { expect miner.violations(findings, row, cell).is_empty() }
+
+  for finding in findings {
+    expect finding.support == rows.count(row => finding.check(row, cell) == :holds)
+    expect finding.support >= settings.options().min_support
+  }
+}
+
+// Comparing the JSON also compares the order of each Set, which == ignores.
+test "shuffling the samples changes nothing" (samples: Samples, settings: Settings, seed: u32) {
+  var rows = samples.map(sample => sample.row()), rng = random.new(seed)
+  before = mine_rows(rows, settings.options())
+  rng.shuffle(edit rows)
+  after = mine_rows(rows, settings.options())
+  expect after == before and json.encode(after.findings) == json.encode(before.findings)
+}
+
+test "a report is complete just when its cap was enough" (samples: Samples, settings: Settings) {
+  rows = samples.map(sample => sample.row())
+  capped = mine_rows(rows, settings.options())
+  full = mine_rows(rows, Options { ..settings.options(), max_candidates: Int.max_value() })
+  expect capped.candidates_tried == min(full.candidates_tried, settings.max_candidates)
+  expect capped.is_complete == (full.candidates_tried <= settings.max_candidates)
+  if capped.is_complete { expect capped == full }
+}

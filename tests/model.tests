@@ -1,0 +1,93 @@
+// Compares the miner with a plain model in a world that's small enough to try every record.
+
+import miner { Options }
+
+import ./rows { Row, cell, mine_rows, row_of }
+
+type Label = red | green | blue
+type Small = Int where 0 <= it <= 3
+type Threshold = Int where 1 <= it <= 3
+
+data Sample { first: Label, second: Label, numbers: [Small; 3] }
+type Samples = List<Sample> where it.size <= 10
+
+fn Sample.row(self) -> Row {
+  [:category(@first.name), :category(@second.name)] + row_of(@numbers.map(n => n))
+}
+
+type Vector = [Int; 3]
+
+fn cross(u: Vector, v: Vector) -> Vector {
+  [u[1] * v[2] - u[2] * v[1], u[2] * v[0] - u[0] * v[2], u[0] * v[1] - u[1] * v[0]]
+}
+
+fn Sample.weighed(self, weights: Vector) -> Int {
+  weights[0] * @numbers[0] + weights[1] * @numbers[1] + weights[2] * @numbers[2]
+}
+
+// In three dimensions, every relation is a sum of ones whose weights are the cross product of two
+// axes or two steps between samples.
+fn constant_weights(group: [Sample]) -> Set<Vector> {
+  var directions: List<Vector> = [[1, 0, 0], [0, 1, 0], [0, 0, 1]]
+  for sample in group {
+    (to, from) = (sample.numbers, group[0].numbers)
+    directions.push([to[0] - from[0], to[1] - from[1], to[2] - from[2]])
+  }
+
+  Set.of(directions.flat_map(u => directions.map(v => cross(u, v))))
+    .filter(weights => group.all(sample => sample.weighed(weights) == group[0].weighed(weights)))
+}
+
+// Whether a record obeys every range, ordering and relation that all of the group does.
+fn fits(record: Sample, group: [Sample]) -> Bool {
+  if not group.any(sample => sample.first == record.first) { return false }
+  if not group.any(sample => sample.second == record.second) { return false }
+
+  for i, n in record.numbers {
+    if group.all(sample => sample.numbers[i] < n) { return false }
+    if group.all(sample => sample.numbers[i] > n) { return false }
+
+    for j, m in record.numbers {
+      if n >= m and group.all(sample => sample.numbers[i] < sample.numbers[j]) { return false }
+      if n > m and group.all(sample => sample.numbers[i] <= sample.numbers[j]) { return false }
+    }
+  }
+
+  constant_weights(group).all(weights => record.weighed(weights) == group[0].weighed(weights))
+}
+
+fn is_usual(record: Sample, samples: [Sample], min_support: Int) -> Bool {
+  groups = [
+    copy samples,
+    samples.filter(sample => sample.first == record.first),
+    samples.filter(sample => sample.second == record.second),
+  ]
+
+  groups.all(group => group.size < min_support or fits(record, group))
+}
+
+fn every_record() -> List<Sample> {
+  var records = List<Sample>()
+  for first in Label.all {
+    for second in Label.all {
+      for n in 0..64 {
+        records.push(Sample { first, second, numbers: [n / 16, n / 4 % 4, n % 4] })
+      }
+    }
+  }
+
+  records
+}
+
+test "the findings flag just the records that break a rule of the samples" (
+  samples: Samples,
+  min_support: Threshold,
+) {
+  set_time_limit(120s)
+  findings = mine_rows(samples.map(sample => sample.row()), Options { min_support }).findings
+  for record in every_record() {
+    row = record.row()
+    passes = findings.all(finding => finding.check(row, cell) != :broken)
+    expect passes == is_usual(record, samples, min_support)
+  }
+}
