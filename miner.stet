@@ -6,6 +6,7 @@ pub module
 import ./src/budget { Budget }
 import ./src/findings
 import ./src/options as search_options
+import ./src/pruning { without_redundant }
 import ./src/search
 import ./src/table { Table }
 
@@ -45,7 +46,8 @@ pub fn mine<Record, E>(
   values = Table.read(samples, fields, accessor)
   groups = values.groups(options.min_support)
   var budget = Budget(options.max_candidates)
-  found = search.propose(values, groups, options, edit budget)
+  proposed = search.propose(values, groups, options, edit budget)
+  found = if options.keep_redundant { proposed } else { without_redundant(proposed) }
 
   // The search isn't proved, so nothing that it proposes is returned without being tried.
   if not found.all(finding => values.confirms(groups, finding)) {

@@ -12,4 +12,7 @@ pub data Options {
   // The most categories that one finding may list. A field with more is probably free text or an
   // id, and a list of those would flag every new record.
   max_categories: Limit = 16,
+  // Also return the findings that follow from others. Set this if you mean to discard some by hand,
+  // since a finding that's dropped may depend on one that you discard.
+  keep_redundant: Bool = false,
 }

@@ -17,12 +17,22 @@ pub fn propose(
   var found = List<Finding>()
   for condition, rows in groups {
     (single, numbers) = search_single_fields(table, condition, rows, options, edit budget)
-    for rule in single + search_field_sets(numbers, options, edit budget) {
-      found.push(Finding { condition, rule, support: rows.size })
-    }
+    rules = (single + search_field_sets(numbers, options, edit budget)).sorted_by(preference)
+    for rule in take rules { found.push(Finding { condition, rule, support: rows.size }) }
   }
 
   found
+}
+
+// Of two rules that say the same thing, pruning keeps the earlier, so exact ones go first.
+fn preference(rule: Rule) -> Int {
+  match rule {
+    :one_of(..) => 0
+    :range(_, low, high) if low == high => 1
+    :linear(..) => 2
+    :range(..) => 3
+    :ordering(..) => 4
+  }
 }
 
 // Returns the rules about one field, and the values of the integer fields that were reached.
@@ -55,24 +65,26 @@ fn search_single_fields(
 
 // Returns the orderings and linear relations, trying smaller sets of fields first.
 fn search_field_sets(numbers: [Series], options: Options, edit budget: Budget) -> List<Rule> {
-  var rules = List<Rule>(), finder = RelationFinder()
+  var relations = List<Rule>(), orderings = List<Ordering>(), finder = RelationFinder()
 
   // Pairs are always tried, for their orderings.
   for size in 2..=min(max(options.max_linear_fields, 2), numbers.size) {
     each_candidate(numbers.size, size, edit budget, chosen => {
       if chosen is [a, b] {
-        if ordering_of(numbers[a], numbers[b]) is some(rule) { rules.push(rule) }
-        if ordering_of(numbers[b], numbers[a]) is some(rule) { rules.push(rule) }
+        if ordering_of(numbers[a], numbers[b]) is some(found) { orderings.push(found) }
+        if ordering_of(numbers[b], numbers[a]) is some(found) { orderings.push(found) }
       }
 
       if size <= options.max_linear_fields
           and finder.relation_among(numbers, chosen) is some(rule) {
-        rules.push(rule)
+        relations.push(rule)
       }
     })
   }
 
-  rules
+  // If a < b < c, this puts a < c after the two orderings that imply it.
+  orderings.sort_by(ordering => ordering.total_gap)
+  relations + orderings.map(ordering => ordering.rule)
 }
 
 // Visits each way to choose `size` positions out of 0..count, for as long as the budget lasts.
@@ -107,13 +119,18 @@ fn categories_of(field: Str, values: [Text], rows: [Size], options: Options) -> 
   :one_of(field, Set.of(seen.keys().sorted()))
 }
 
+data Ordering { rule: Rule, total_gap: i128 }
+
 // The strongest of left < right and left <= right that holds.
-fn ordering_of(left: Series, right: Series) -> Rule? {
+fn ordering_of(left: Series, right: Series) -> Ordering? {
   var is_strict = true
   for row, value in left.values {
     if value > right.values[row] { return none }
     if value == right.values[row] { is_strict = false }
   }
 
-  :ordering(left.field, right.field, is_strict)
+  Ordering {
+    rule: :ordering(left.field, right.field, is_strict),
+    total_gap: right.total - left.total,
+  }
 }

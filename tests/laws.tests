@@ -22,6 +22,7 @@ data Settings {
   max_candidates: u8,
   max_linear_fields: Few,
   max_categories: Few,
+  keep_redundant: Bool,
 }
 
 fn Settings.options(self) -> Options {
@@ -30,6 +31,7 @@ fn Settings.options(self) -> Options {
     max_candidates: @max_candidates,
     max_linear_fields: @max_linear_fields,
     max_categories: @max_categories,
+    keep_redundant: @keep_redundant,
   }
 }
 

@@ -1,0 +1,52 @@
+import miner { Options }
+
+import ./rows { Row, labeled, mine_rows, row_of, statements }
+
+fn kept(rows: [Row]) -> List<Text> { statements(mine_rows(rows, Options { min_support: 3 })) }
+
+fn orderings(rows: [Row]) -> List<Text> {
+  report = mine_rows(rows, Options { min_support: 1, max_linear_fields: 0 })
+  report.findings.filter(found => found.rule is :ordering(..)).map(found => "{found.rule}").sorted()
+}
+
+test "an ordering is dropped if the ranges already keep its fields apart" {
+  expect kept([row_of([1, 7]), row_of([2, 9]), row_of([6, 8])]) == ["1 <= a <= 6", "7 <= b <= 9"]
+}
+
+test "ranges that touch don't imply a strict ordering" {
+  expect orderings([row_of([1, 5]), row_of([5, 9])]) == ["a < b"]
+  expect orderings([row_of([1, 9]), row_of([5, 5])]).is_empty()
+}
+
+test "a chain keeps only its links, in whatever order its fields are named" {
+  rows = [row_of([3, 1, 4, 2]), row_of([30, 10, 40, 20])]
+  expect orderings(rows) == ["a < c", "b < d", "d < a"]
+}
+
+test "two loose links don't imply a strict ordering" {
+  rows = [row_of([1, 1, 2]), row_of([5, 6, 6])]
+  expect orderings(rows) == ["a < c", "a <= b", "b <= c"]
+}
+
+test "orderings that imply each other aren't all dropped" {
+  rows = [row_of([1, 1, 1]), row_of([5, 5, 5])]
+  expect orderings(rows) == ["a <= b", "a <= c", "b <= a", "c <= a"]
+}
+
+test "a conditional rule is dropped unless it says more than the general ones" {
+  rows = [0, 5, 9].map(n => labeled("wide", [n])) + [2, 3, 4].map(n => labeled("narrow", [n]))
+  expect kept(rows)
+    == [`a is one of "narrow", "wide"`, "0 <= b <= 9", `when a is "narrow": 2 <= b <= 4`]
+}
+
+test "one category's rules don't excuse another's" {
+  rows =
+    [labeled("rare", [9])] + ["x", "y"].flat_map(label => [1, 2, 3].map(n => labeled(label, [n])))
+  expect kept(rows).last_items(2) == [`when a is "x": 1 <= b <= 3`, `when a is "y": 1 <= b <= 3`]
+}
+
+test "the caller can keep what's redundant" {
+  rows = [row_of([1, 7]), row_of([2, 9]), row_of([6, 8])]
+  expect statements(mine_rows(rows, Options { min_support: 3, keep_redundant: true }))
+    == ["1 <= a <= 6", "7 <= b <= 9", "a < b"]
+}
