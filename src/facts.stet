@@ -1,6 +1,9 @@
 // What some rules say about a record, arranged so that it's quick to ask what else follows.
 
+import ./equations { Equations }
+import ./exact_sum { ExactSum }
 import ./findings { Rule }
+import ./forms { Form }
 
 data Bounds { low: Int, high: Int }
 
@@ -10,6 +13,7 @@ pub type Facts {
   bounds: Map<Text, Bounds> = Map(),
   // For each field, the fields that are at least as large, and whether they're strictly larger.
   larger: Map<Text, Map<Text, Bool>> = Map(),
+  equations: Equations = Equations(),
 }
 
 pub fn Facts.new() -> Facts { Facts {} }
@@ -23,12 +27,18 @@ pub fn Facts.assume(edit self, rule: Rule) {
         allowed
       }
     }
-    :range(field, low, high) => @narrow(field, low, high)
+    :range(field, low, high) => {
+      @narrow(field, low, high)
+      if low == high { @equations.add(Form.of_field(1, field, -i128(low))) }
+    }
     :ordering(left, right, is_strict) => {
       edit known_strict = @larger.get_or_insert(left, Map()).get_or_insert(right, false)
       known_strict = known_strict or is_strict
     }
-    :linear(..) => {}
+    :linear(terms, constant) => {
+      for term in terms { @narrow(term.field, Int.min_value(), Int.max_value()) }
+      @equations.add(Form.of_equation(terms, constant))
+    }
   }
 }
 
@@ -41,11 +51,16 @@ fn Facts.narrow(edit self, field: Str, low: Int, high: Int) {
 pub fn Facts.imply(self, rule: Rule) -> Bool {
   match rule {
     :one_of(field, allowed) => @categories.get(field) is some(known) and allowed.has_all(known)
-    :range(field, low, high) =>
-      @bounds.get(field) is some(known) and low <= known.low and known.high <= high
-    :ordering(left, right, is_strict) =>
-      @have_chain(left, right, is_strict) or @keep_apart(left, right, is_strict)
-    :linear(..) => false
+    // Between integers, a <= b is the same as b - a + 1 > 0.
+    :range(field, low, high) => @bounds.has(field)
+      and @make_positive(Form.of_field(1, field, 1 - i128(low)))
+      and @make_positive(Form.of_field(-1, field, 1 + i128(high)))
+    :ordering(left, right, is_strict) => @have_chain(left, right, is_strict)
+      or (@bounds.has(left)
+        and @bounds.has(right)
+        and @make_positive(Form.of_difference(right, left, if is_strict { 0 } else { 1 })))
+    :linear(terms, constant) => terms.all(term => @bounds.has(term.field))
+      and @equations.cancel(Form.of_equation(terms, constant))
   }
 }
 
@@ -62,8 +77,32 @@ fn Facts.have_chain(self, left: Str, right: Str, must_be_strict: Bool) -> Bool {
   )
 }
 
-fn Facts.keep_apart(self, left: Str, right: Str, must_be_strict: Bool) -> Bool {
-  below = @bounds.get(left) else return false
-  above = @bounds.get(right) else return false
-  below.high < above.low or (below.high == above.low and not must_be_strict)
+// Tries the bounds on the form as it is, after using all of the equations, and after using just
+// one. The last is what shows that net <= total, given total = net + tax and 0 <= tax.
+fn Facts.make_positive(self, form: Form) -> Bool {
+  if @bound_above_zero(form) or @bound_above_zero(@equations.reduce(form)) { return true }
+
+  for zero in @equations.stated {
+    for term in form.terms {
+      if form.eliminate(term.field, zero) is some(other) and @bound_above_zero(other) {
+        return true
+      }
+    }
+  }
+
+  false
+}
+
+// Whether the form is positive even with each field at its least favorable bound.
+fn Facts.bound_above_zero(self, form: Form) -> Bool {
+  var least = ExactSum()
+  for term in form.terms {
+    known = @bounds.get(term.field) else return false
+    least.add_big_product(
+      term.coefficient,
+      if term.coefficient.sign() > 0 { known.low } else { known.high },
+    )
+  }
+
+  least.total().add(form.constant).sign() > 0
 }

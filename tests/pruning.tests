@@ -50,3 +50,40 @@ test "the caller can keep what's redundant" {
   expect statements(mine_rows(rows, Options { min_support: 3, keep_redundant: true }))
     == ["1 <= a <= 6", "7 <= b <= 9", "a < b"]
 }
+
+// Nine rows made from two numbers that aren't related to each other.
+fn made_by(make: fn(Int, Int) -> Row) -> List<Row> {
+  [(0, 0), (9, 1), (1, 7), (4, 4), (2, 3), (7, 2), (3, 6), (5, 0), (0, 5)].map(
+    ((x, y)) => make(x, y)
+  )
+}
+
+test "copies of a field have one equation each, and share its range" {
+  expect kept(made_by((x, _) => row_of([x, x, 3 * x + 1])))
+    == ["b = a", "c = 3*a + 1", "0 <= a <= 9"]
+}
+
+test "a relation that's a combination of others is dropped" {
+  expect kept(made_by((x, y) => row_of([x, y, x + y, x - y]))).filter(line => line.contains(" = "))
+    == ["c = a + b", "d = a - b"]
+}
+
+test "a part is no larger than its sum, wherever the sum's field is" {
+  expect kept(made_by((x, y) => row_of([x, y, x + y])))
+    == ["c = a + b", "0 <= a <= 9", "0 <= b <= 7", "0 <= c <= 10"]
+
+  expect kept(made_by((x, y) => row_of([x + y, x, y])))
+    == ["c = a - b", "0 <= a <= 10", "0 <= b <= 9", "0 <= c <= 7"]
+}
+
+test "a general relation isn't repeated for a category that fixes one of its fields" {
+  rows = made_by((x, y) => labeled("taxed", [x, y, x + y]))
+    + made_by((x, _) => labeled("exempt", [x, 0, x]))
+
+  expect kept(rows).filter(line => line.starts_with("when")) == [`when a is "exempt": c = 0`]
+}
+
+test "a range that allows every Int still says that its field is one" {
+  rows = [Int.min_value(), 0, Int.max_value()].map(n => row_of([n]))
+  expect kept(rows) == ["{Int.min_value()} <= a <= {Int.max_value()}"]
+}
