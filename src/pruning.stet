@@ -1,24 +1,55 @@
 // Drops the findings that follow from others.
 
 import ./facts { Facts }
-import ./findings { Condition, Finding }
+import ./findings { Condition, Finding, Rule }
 
 // A finding is only dropped for the sake of earlier ones, so no two can each excuse the other. The
 // order decides how much is dropped: it's best to have unconditional findings first, and those that
 // share a condition together.
 pub fn without_redundant(findings: [Finding]) -> List<Finding> {
-  // `general` is true of any record, and `local` of one that meets `condition`.
-  var general = Facts(), local = Facts(), condition: Condition? = none
-  var kept = List<Finding>()
+  var pruner = Pruner {}, kept = List<Finding>()
   for finding in findings {
-    if finding.condition != condition {
-      if condition is none { general = local } else { local = general }
-      condition = finding.condition
+    pruner.turn_to(finding.condition)
+    if not pruner.local.imply(finding.rule) {
+      kept.push(finding)
+      pruner.remember(finding.rule)
     }
 
-    if not local.imply(finding.rule) { kept.push(finding) }
-    local.assume(finding.rule)
+    pruner.assume(finding.rule)
   }
 
   kept
+}
+
+// What the findings that have been kept so far say about a record.
+type Pruner {
+  condition: Condition? = none,
+  // This is true of a record that meets `condition`.
+  local: Facts = Facts(),
+  // This is true of any record.
+  general: Facts = Facts(),
+  kept_rules: Map<Condition, List<Rule>> = Map(),
+}
+
+fn Pruner.turn_to(edit self, condition: Condition?) {
+  if condition == @condition { return }
+  if @condition is none { @general = @local } else { @local = @general }
+  @condition = condition
+}
+
+fn Pruner.remember(edit self, rule: Rule) {
+  if @condition is some(condition) { @kept_rules.get_or_insert(condition, []).push(rule) }
+}
+
+// If the rule leaves a field just one category, then that category's own rules hold here too.
+fn Pruner.assume(edit self, rule: Rule) {
+  @local.assume(rule)
+  if only_category(rule) is some(implied) and @kept_rules.get(implied) is some(rules) {
+    for inherited in rules { @local.assume(inherited) }
+  }
+}
+
+fn only_category(rule: Rule) -> Condition? {
+  :one_of(field, categories) = rule else return none
+  if categories.size == 1 { Condition { field, category: categories.key_at(0) } } else { none }
 }

@@ -1,4 +1,4 @@
-import miner { Options }
+import miner { Options, Value }
 
 import ./rows { Row, labeled, mine_rows, row_of, statements }
 
@@ -86,4 +86,23 @@ test "a general relation isn't repeated for a category that fixes one of its fie
 test "a range that allows every Int still says that its field is one" {
   rows = [Int.min_value(), 0, Int.max_value()].map(n => row_of([n]))
   expect kept(rows) == ["{Int.min_value()} <= a <= {Int.max_value()}"]
+}
+
+fn priced(country: Str, currency: Str, prices: [Int]) -> List<Row> {
+  prices.map(price => [Value.category(country)] + labeled(currency, [price]))
+}
+
+test "a category doesn't repeat the rules of one that contains it" {
+  rows =
+    priced("FR", "EUR", [1, 2, 5]) + priced("DE", "EUR", [2, 3, 4]) + priced("US", "USD", [7, 8, 9])
+  expect kept(rows).filter(line => line.starts_with("when")) == [
+    `when b is "EUR": a is one of "DE", "FR"`,
+    `when b is "EUR": 1 <= c <= 5`,
+    `when a is "DE": b is "EUR"`,
+    `when a is "DE": 2 <= c <= 4`,
+    `when a is "FR": b is "EUR"`,
+    `when a is "US": b is "USD"`,
+    `when a is "US": 7 <= c <= 9`,
+    `when b is "USD": a is "US"`,
+  ]
 }
