@@ -1,0 +1,54 @@
+// Times the miner on tables of several shapes. The wide ones reach the default cap.
+
+import miner { Value }
+import random
+
+// `make` is given a row and a column.
+fn time(title: Str, rows: Size, width: Size, make: fn(Int, Int) -> Value) {
+  names = List.filled_by(width, column => "{column}")
+  samples = List.filled_by(rows, row => row)
+  start = Clock.monotonic()
+  report = miner.mine(
+    samples,
+    names.map(name => name[..]),
+    (row, field) => make(row, field.to_int() else panic("each name is a number")),
+  )
+
+  elapsed = Clock.monotonic() - start
+  Console.print(
+    "{title}, {rows} x {width}: {report.findings.size} findings from {report.candidates_tried} candidates in {elapsed.ms()} ms"
+  )
+}
+
+fn main() {
+  var rng = random.new(1)
+  time("many samples", 1_000_000, 12, (row, column) => match column {
+    0..=2 => :category("c{rng.below(8)}")
+    3 => :integer(row % 1000)
+    4 => :integer(row % 77)
+    5 => :integer(row % 1000 + row % 77)
+    else => :integer(rng.below(1_000_000))
+  })
+
+  time("many groups", 100_000, 8, (row, column) => if column == 0 {
+    :category("c{row / 10}")
+  } else {
+    :integer(rng.below(1000))
+  })
+
+  time("huge noise", 1000, 200, (_, _) => :integer(rng.below(Int.max_value())))
+  time("all ordered", 100, 1400, (_, column) => :integer(column * 10 + rng.below(15)))
+  time("all equal", 100, 1000, (row, _) => :integer(row))
+  time(
+    "every triple related",
+    100,
+    200,
+    (row, column) => :integer(row * column + row * row % 13 * column * column),
+  )
+  time(
+    "every pair related",
+    10,
+    1400,
+    (row, _) => :integer(if row == 0 { rng.below(Int.max_value()) } else { 0 }),
+  )
+}
