@@ -1,6 +1,7 @@
 // Linear equations that are known to hold, each as a form that equals zero.
 
-import ./forms { Form }
+import ./any_record { AnyRecord }
+import ./forms { Form, have_same_sign }
 
 // No later row mentions this one's pivot.
 data Row { pivot: Text, zero: Form }
@@ -8,9 +9,18 @@ data Row { pivot: Text, zero: Form }
 // `stated` has the independent equations as they were given, and `rows` has them in echelon form.
 pub type Equations { pub readonly stated: List<Form>, rows: List<Row> }
 
+pub spec fn Equations.describe(self, record: AnyRecord) -> Bool {
+  (every zero in @stated { zero.at(record) == 0 })
+    and every row in @rows { row.zero.at(record) == 0 }
+}
+
 pub fn Equations.new() -> Equations { Equations { stated: [], rows: [] } }
 
 pub fn Equations.add(edit self, take zero: Form) {
+  claim every record: AnyRecord {
+    if (old self).describe(record) and (old zero).at(record) == 0 { @describe(record) }
+  }
+
   reduced = @reduce(zero)
   last = reduced.terms.last() else return
   @rows.push(Row { pivot: last.field, zero: reduced })
@@ -19,14 +29,26 @@ pub fn Equations.add(edit self, take zero: Form) {
 
 // Whether the equations make this form zero.
 pub fn Equations.cancel(self, form: Form) -> Bool {
+  claim every record: AnyRecord {
+    if result and @describe(record) { form.at(record) == 0 }
+  }
+
   reduced = @reduce(form)
   reduced.terms.is_empty() and reduced.constant.is_zero()
 }
 
 // Returns a form with none of the pivots, which has the same sign wherever the equations hold.
 pub fn Equations.reduce(self, form: Form) -> Form {
+  claim every record: AnyRecord {
+    if @describe(record) { have_same_sign(result.at(record), form.at(record)) }
+  }
+
   var reduced = form
   for row in @rows {
+    invariant every record: AnyRecord {
+      if @describe(record) { have_same_sign(reduced.at(record), form.at(record)) }
+    }
+
     if reduced.eliminate(row.pivot, row.zero) is some(simpler) { reduced = simpler }
   }
 
