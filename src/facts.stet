@@ -1,5 +1,6 @@
 // What some rules say about a record, arranged so that it's quick to ask what else follows.
 
+import ./any_record { AnyRecord }
 import ./equations { Equations }
 import ./exact_sum { ExactSum }
 import ./findings { Rule }
@@ -16,9 +17,48 @@ pub type Facts {
   equations: Equations = Equations(),
 }
 
-pub fn Facts.new() -> Facts { Facts {} }
+pub spec fn Facts.describe(self, record: AnyRecord) -> Bool {
+  are_allowed(@categories, record)
+    and are_within(@bounds, record)
+    and are_ordered(@larger, record)
+    and @equations.describe(record)
+}
+
+spec fn are_allowed(categories: Map<Text, Set<Text>>, record: AnyRecord) -> Bool {
+  every field, allowed in categories {
+    record.value(field) is :category(name) and allowed.has(name)
+  }
+}
+
+spec fn are_within(bounds: Map<Text, Bounds>, record: AnyRecord) -> Bool {
+  every field, known in bounds {
+    record.has_integer(field) and known.low <= record.number(field) <= known.high
+  }
+}
+
+spec fn are_ordered(larger: Map<Text, Map<Text, Bool>>, record: AnyRecord) -> Bool {
+  every left, above in larger {
+    every right, is_strict in above { is_below(record, left, right, is_strict) }
+  }
+}
+
+spec fn is_below(record: AnyRecord, left: Str, right: Str, is_strict: Bool) -> Bool {
+  record.has_integer(left)
+    and record.has_integer(right)
+    and record.number(left) + (if is_strict { 1 } else { 0 }) <= record.number(right)
+}
+
+pub fn Facts.new() -> Facts {
+  claim every record: AnyRecord { result.describe(record) }
+
+  Facts {}
+}
 
 pub fn Facts.assume(edit self, rule: Rule) {
+  claim every record: AnyRecord {
+    if (old self).describe(record) and record.obeys(rule) { @describe(record) }
+  }
+
   match rule {
     :one_of(field, allowed) => {
       @categories[field] = if @categories.get(field) is some(known) {
@@ -36,19 +76,38 @@ pub fn Facts.assume(edit self, rule: Rule) {
       known_strict = known_strict or is_strict
     }
     :linear(terms, constant) => {
-      for term in terms { @narrow(term.field, Int.min_value(), Int.max_value()) }
+      for term in terms {
+        invariant every record: AnyRecord {
+          if (old self).describe(record) and record.obeys(rule) { @describe(record) }
+        }
+
+        @narrow(term.field, Int.min_value(), Int.max_value())
+      }
+
       @equations.add(Form.of_equation(terms, constant))
     }
   }
 }
 
 fn Facts.narrow(edit self, field: Str, low: Int, high: Int) {
+  claim every record: AnyRecord {
+    if (old self).describe(record)
+        and record.has_integer(field)
+        and low <= record.number(field) <= high {
+      @describe(record)
+    }
+  }
+
   edit known = @bounds.get_or_insert(field, Bounds { low, high })
   known = Bounds { low: max(known.low, low), high: min(known.high, high) }
 }
 
 // True only if the rule follows from the facts. It may be false of a rule that follows subtly.
 pub fn Facts.imply(self, rule: Rule) -> Bool {
+  claim every record: AnyRecord {
+    if result and @describe(record) { record.obeys(rule) }
+  }
+
   match rule {
     :one_of(field, allowed) => @categories.get(field) is some(known) and allowed.has_all(known)
     // Between integers, a <= b is the same as b - a + 1 > 0.
@@ -67,6 +126,10 @@ pub fn Facts.imply(self, rule: Rule) -> Bool {
 // Looks for a chain of one or two orderings. That's enough for longer chains too, as long as short
 // steps come first and the orderings that they imply are assumed as well.
 fn Facts.have_chain(self, left: Str, right: Str, must_be_strict: Bool) -> Bool {
+  claim every record: AnyRecord {
+    if result and @describe(record) { is_below(record, left, right, must_be_strict) }
+  }
+
   above_left = @larger.get(left) else return false
   if above_left.get(right) is some(is_strict) and (is_strict or not must_be_strict) { return true }
 
@@ -80,6 +143,10 @@ fn Facts.have_chain(self, left: Str, right: Str, must_be_strict: Bool) -> Bool {
 // Tries the bounds on the form as it is, after using all of the equations, and after using just
 // one. The last is what shows that net <= total, given total = net + tax and 0 <= tax.
 fn Facts.make_positive(self, form: Form) -> Bool {
+  claim every record: AnyRecord {
+    if result and @describe(record) { form.at(record) > 0 }
+  }
+
   if @bound_above_zero(form) or @bound_above_zero(@equations.reduce(form)) { return true }
 
   for zero in @equations.stated {
@@ -95,8 +162,16 @@ fn Facts.make_positive(self, form: Form) -> Bool {
 
 // Whether the form is positive even with each field at its least favorable bound.
 fn Facts.bound_above_zero(self, form: Form) -> Bool {
+  claim every record: AnyRecord {
+    if result and @describe(record) { form.at(record) > 0 }
+  }
+
   var least = ExactSum()
-  for term in form.terms {
+  for done, term in form.terms {
+    invariant every record: AnyRecord {
+      if @describe(record) { least.value() <= record.total(form.terms[..done]) }
+    }
+
     known = @bounds.get(term.field) else return false
     least.add_big_product(
       term.coefficient,
