@@ -38,6 +38,29 @@ pub fn mine<Record, E>(
   accessor: fn(Record, Str) -> Value fails E,
   options: Options = Options {},
 ) -> Report fails E | MixedField {
+  // Every sample passes every finding.
+  claim if succeeds {
+    every finding in result.findings {
+      every sample in samples { finding.is_passed_by(field => accessor(sample, field)) }
+    }
+  }
+
+  // Support counts just the samples that meet the condition, and reaches the threshold.
+  claim if succeeds {
+    every finding in result.findings {
+      finding.support >= options.min_support
+        and finding.support
+          == if finding.condition is some(given) {
+            samples.count(
+              sample => accessor(sample, given.field) returns :category(name)
+                and name == given.category
+            )
+          } else {
+            samples.size
+          }
+    }
+  }
+
   claim if succeeds { result.candidates_tried <= options.max_candidates }
   claim if succeeds {
     result.is_complete or result.candidates_tried == options.max_candidates
@@ -52,6 +75,37 @@ pub fn mine<Record, E>(
   // The search isn't proved, so nothing that it proposes is returned without being tried.
   if not found.all(finding => values.confirms(groups, finding)) {
     panic("the miner proposed a finding that its samples don't bear out")
+  }
+
+  // What's true of the table is true of the samples, since it holds the accessor's answers.
+  prove every finding in found { values.bears_out(finding) }
+  prove every field, _ in values.columns {
+    every row, sample in samples {
+      accessor(sample, field) returns value and value == values.cell(row, field)
+    }
+  }
+
+  prove every finding in found {
+    every row, sample in samples { finding.is_passed_by(field => accessor(sample, field)) }
+  } by {
+    prove values.bears_out(finding)
+    prove finding.is_passed_by(field => values.cell(row, field))
+    prove if finding.condition is some(given) {
+      accessor(sample, given.field) returns value and value == values.cell(row, given.field)
+    }
+
+    prove every field in finding.rule.fields() {
+      accessor(sample, field) returns value and value == values.cell(row, field)
+    }
+
+    if finding.rule is :linear(terms, _) {
+      prove every at, term in terms { finding.rule.fields()[at] == term.field }
+      sum_same(
+        terms,
+        term => term.coefficient.value() * values.cell(row, term.field).number(),
+        term => term.coefficient.value() * accessor(sample, term.field).number(),
+      )
+    }
   }
 
   Report { findings: found, candidates_tried: budget.spent, is_complete: not budget.has_refused }

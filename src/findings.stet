@@ -48,7 +48,7 @@ pub fn Finding.check<Record, E>(
   record: Record,
   accessor: fn(Record, Str) -> Value fails E,
 ) -> Verdict fails E {
-  claim if every field: Str { accessor(record, field) succeeds } {
+  claim if every field in @fields() { accessor(record, field) succeeds } {
     succeeds
       and (result is :not_applicable) == not applies(@condition, field => accessor(record, field))
       and (result is :broken) == not @is_passed_by(field => accessor(record, field))
@@ -67,7 +67,7 @@ internal fn Rule.holds<Record, E>(
   record: Record,
   accessor: fn(Record, Str) -> Value fails E,
 ) -> Bool fails E {
-  claim if every field: Str { accessor(record, field) succeeds } {
+  claim if every field in @fields() { accessor(record, field) succeeds } {
     succeeds and result == @is_true_of(field => accessor(record, field))
   }
 
@@ -83,7 +83,7 @@ internal fn Rule.holds<Record, E>(
     :linear(terms, constant) => {
       var sum = ExactSum()
       for at, term in terms {
-        invariant if every field: Str { accessor(record, field) succeeds } {
+        invariant if every field in @fields() { accessor(record, field) succeeds } {
           are_integers(terms[..at], field => accessor(record, field))
             and sum.value() == total_of(terms[..at], field => accessor(record, field))
         }
@@ -119,6 +119,18 @@ pub spec fn Rule.is_true_of(self, value_of: fn(Str) -> Value) -> Bool {
     }
     :linear(terms, constant) =>
       are_integers(terms, value_of) and total_of(terms, value_of) == constant.value()
+  }
+}
+
+pub spec fn Finding.fields(self) -> [Text] {
+  if @condition is some(given) { [given.field] + @rule.fields() } else { @rule.fields() }
+}
+
+pub spec fn Rule.fields(self) -> [Text] {
+  match self {
+    :one_of(field, _) | :range(field, _, _) => [field]
+    :ordering(left, right, _) => [left, right]
+    :linear(terms, _) => terms.map(term => term.field)
   }
 }
 
