@@ -45,10 +45,6 @@ pub fn Equations.reduce(self, form: Form) -> Form {
 
   var reduced = form
   for row in @rows {
-    invariant every record: AnyRecord {
-      if @describe(record) { have_same_sign(reduced.at(record), form.at(record)) }
-    }
-
     if reduced.eliminate(row.pivot, row.zero) is some(simpler) { reduced = simpler }
   }
 

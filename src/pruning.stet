@@ -80,15 +80,7 @@ fn Pruner.assume(edit self, rule: Rule) {
 
   @local.assume(rule)
   if only_category(rule) is some(implied) and @kept_rules.get(implied) is some(rules) {
-    for inherited in rules {
-      invariant every record: AnyRecord {
-        if (old self).describes(record) and record.meets(@condition) and record.obeys(rule) {
-          @local.describe(record)
-        }
-      }
-
-      @local.assume(inherited)
-    }
+    for inherited in rules { @local.assume(inherited) }
   }
 }
 

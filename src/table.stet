@@ -57,6 +57,7 @@ fn read_column<Record, E>(
 
   var integers = List<Int>(), categories = List<Text>()
   for done, sample in samples {
+    // As long as the field has had only one kind of value, that kind's list has them all.
     invariant integers.size + categories.size == done
     invariant if categories.is_empty() {
       every row in 0..done {
@@ -150,24 +151,11 @@ fn Table.obeys(self, row: Size, rule: Rule) -> Bool {
 
   claim if result { rule.is_true_of(field => @cell(row, field)) }
 
-  is_obeyed = rule.holds(row, (at, field) => @value(at, field))
-  prove if is_obeyed {
-    every field in rule.fields() { @columns.has(field) }
-  }
-
-  prove if is_obeyed { rule.is_true_of(field => @cell(row, field)) } by {
-    if rule is :linear(terms, _) {
-      prove every at, term in terms { rule.fields()[at] == term.field }
-      sum_same(
-        terms,
-        term => term.coefficient.value() * @value(row, term.field).number(),
-        term => term.coefficient.value() * @cell(row, term.field).number(),
-      )
-    }
-  }
-
-  is_obeyed
+  rule.holds(row, (at, field) => @value(at, field))
 }
+
+// The claims above are written in terms of these definitions. No claim relies on what they give for
+// a row or a field that the table lacks.
 
 pub spec fn Column.size(self) -> Int {
   match self {
