@@ -10,7 +10,7 @@ fn time(title: Str, rows: Size, width: Size, make: fn(Int, Int) -> Value) {
   start = Clock.monotonic()
   report = miner.mine(
     samples,
-    names.map(name => name[..]),
+    names,
     (row, field) => make(row, field.to_int() else panic("each name is a number")),
   )
 
