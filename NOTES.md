@@ -13,3 +13,13 @@ The spec leaves these open. Each says what the package does today.
 4. A finding's support is the number of my samples that meet its condition, and it's never below my threshold.
 5. The search never tries more candidates than I allow, and tells me if it stopped early.
 6. Huge integers never cause a crash, a false finding or a wrong verdict.
+
+## Other rules that a user would notice
+- A value of the wrong kind in a new record breaks each rule that names its field. In a condition's field, it just doesn't meet the condition.
+- A condition is one field holding one category. An integer is never a condition, so the accessor has to return a code or a flag as a category.
+- Categories are compared byte for byte.
+- `mine` asks the accessor once for each sample and field, and a field that's named twice counts once.
+- Of several mixed fields, the first that was named is reported.
+- The order of the fields matters. A relation is solved for its last field, earlier fields are searched first, and of two findings that say the same thing, the one about earlier fields is kept.
+- Findings come a group at a time, in the order that the groups are searched. Within one come categories, constants, linear relations, ranges and then orderings.
+- A linear relation is in lowest terms, has no field that it doesn't need, and has a positive last coefficient.
