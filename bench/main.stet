@@ -1,10 +1,16 @@
 // Times the miner on tables of several shapes. The wide ones reach the default cap.
 
-import miner { Value }
+import miner { Options, Value }
 import random
 
 // `make` is given a row and a column.
-fn time(title: Str, rows: Size, width: Size, make: fn(Int, Int) -> Value) {
+fn time(
+  title: Str,
+  rows: Size,
+  width: Size,
+  make: fn(Int, Int) -> Value,
+  options: Options = Options {},
+) {
   names = List.filled_by(width, column => "{column}")
   samples = List.filled_by(rows, row => row)
   start = Clock.monotonic()
@@ -12,6 +18,7 @@ fn time(title: Str, rows: Size, width: Size, make: fn(Int, Int) -> Value) {
     samples,
     names,
     (row, field) => make(row, field.to_int() else panic("each name is a number")),
+    options,
   )
 
   elapsed = Clock.monotonic() - start
@@ -34,6 +41,10 @@ fn main() {
     :category("c{row / 10}")
   } else {
     :integer(rng.below(1000))
+  })
+
+  time("long lists", 300_000, 2, (row, _) => :category("c{row / 10}"), Options {
+    max_categories: 1_000_000,
   })
 
   time("huge noise", 1000, 200, (_, _) => :integer(rng.below(Int.max_value())))

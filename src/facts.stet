@@ -9,7 +9,8 @@ import ./forms { Form }
 data Bounds { low: Int, high: Int }
 
 pub type Facts {
-  categories: Map<Text, Set<Text>> = Map(),
+  // Facts are copied for each category, so a long list of categories has to be shared.
+  categories: Map<Text, Frozen<Set<Text>>> = Map(),
   // A field that's here is known to be an integer.
   bounds: Map<Text, Bounds> = Map(),
   // For each field, the fields that are at least as large, and whether they're strictly larger.
@@ -24,7 +25,7 @@ pub spec fn Facts.describe(self, record: AnyRecord) -> Bool {
     and @equations.describe(record)
 }
 
-spec fn are_allowed(categories: Map<Text, Set<Text>>, record: AnyRecord) -> Bool {
+spec fn are_allowed(categories: Map<Text, Frozen<Set<Text>>>, record: AnyRecord) -> Bool {
   every field, allowed in categories {
     record.value(field) is :category(name) and allowed.has(name)
   }
@@ -61,11 +62,13 @@ pub fn Facts.assume(edit self, rule: Rule) {
 
   match rule {
     :one_of(field, allowed) => {
-      @categories[field] = if @categories.get(field) is some(known) {
-        known.intersection(allowed)
+      narrowed = if @categories.get(field) is some(known) {
+        allowed.filter(name => known.has(name))
       } else {
         allowed
       }
+
+      @categories[field] = Frozen.of(narrowed)
     }
     :range(field, low, high) => {
       @narrow(field, low, high)
