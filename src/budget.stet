@@ -13,6 +13,9 @@ pub fn Budget.new(cap: Limit) -> Budget { Budget { cap, spent: 0, has_refused: f
 
 // Pays for one more candidate, or returns false if the search has to stop.
 pub fn Budget.spend(edit self) -> Bool {
+  claim result == (old @spent < @cap) and @spent == old @spent + Int(result)
+  claim @has_refused == (old @has_refused or not result)
+
   if @spent == @cap {
     @has_refused = true
     return false

@@ -90,9 +90,13 @@ fn search_field_sets(numbers: [Series], options: Options, edit budget: Budget) -
 // Visits each way to choose `size` positions out of 0..count, for as long as the budget lasts.
 fn each_candidate(count: Size, size: Size, edit budget: Budget, visit: fn([Size])) {
   require size <= count
+  claim terminates
 
   var chosen = subsets.first(size)
-  while budget.spend() {
+  loop {
+    decreases budget.cap - budget.spent
+
+    if not budget.spend() { return }
     visit(chosen)
     if not subsets.advance(edit chosen, count) { return }
   }
