@@ -65,6 +65,7 @@ fn read_column<Record, E>(
       }
     }
 
+    // The same goes for a field of categories.
     invariant if integers.is_empty() {
       every row in 0..done {
         accessor(samples[row], field) returns value and value == :category(categories[row])
