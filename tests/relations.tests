@@ -1,7 +1,8 @@
 import big { Integer }
 import miner { Options }
+import random
 
-import ./rows { Row, linear, mine_rows, row_of }
+import ./rows { Row, field_name, linear, mine_rows, row_of }
 
 fn relations(rows: [Row], max_linear_fields: Size = 3) -> List<Text> {
   report = mine_rows(rows, Options { min_support: 1, max_linear_fields })
@@ -38,6 +39,19 @@ test "the caller chooses how many fields a relation may have" {
   expect relations(rows, each(0, 1)).is_empty()
   expect relations(rows, each(2, 3)) == ["e = -a"]
   expect relations(rows, 4).has("d = a + b - 2*c")
+}
+
+test "a wide relation is found just when the caller allows that many fields" {
+  width = each(2..=12)
+  var rng = random.new(1)
+  rows = List.filled_by(20, _ => {
+    parts = List.filled_by(width - 1, _ => rng.below(100))
+    row_of(parts + [parts.sum()])
+  })
+
+  sum = "{field_name(width - 1)} = {List.filled_by(width - 1, field_name).join(" + ")}"
+  expect relations(rows, width - 1).is_empty()
+  expect relations(rows, each(width, Size.largest())) == [sum]
 }
 
 test "a relation is exact at the ends of Int" {

@@ -5,6 +5,8 @@ import miner { Condition, Finding, Options, Report, Rule, Term, Value }
 
 pub type Row = List<Value>
 
+pub fn field_name(column: Int) -> Text { "{Char(u8('a' + column))}" }
+
 pub fn cell(row: Row, field: Str) -> Value { row[Int(field[0] - 'a')] }
 
 pub fn row_of(numbers: [Int]) -> Row { numbers.map(n => Value.integer(n)) }
@@ -27,7 +29,8 @@ pub fn linear(terms: [(Int, Str)], constant: Int) -> Rule {
 
 pub fn mine_rows(rows: [Row], options: Options = Options { min_support: 1 }) -> Report {
   width = rows.first()?.size else 0
-  miner.mine(rows, ["a", "b", "c", "d", "e", "f"][..width], cell, options)
+  fields = List.filled_by(width, field_name)
+  miner.mine(rows, fields.map(field => field[..]), cell, options)
 }
 
 // Each finding as it reads, without its support.

@@ -1,0 +1,162 @@
+// Compares all that the search proposes with a plain model, on tables that are too large for
+// model.tests to try every record.
+
+import big { Integer, Nat }
+import miner { Condition, Options, Rule, Term }
+
+import ./rows { Row, cell, field_name, mine_rows }
+import ./tables { trial_for }
+
+data Group { condition: Condition?, rows: List<Row> }
+
+fn number(row: Row, field: Str) -> Int {
+  :integer(n) = cell(row, field) else panic("{field} is a field of integers")
+  n
+}
+
+fn Group.integer_fields(self) -> List<Text> {
+  List.filled_by(@rows[0].size, field_name).filter(field => cell(@rows[0], field) is :integer(_))
+}
+
+// A group's own field isn't searched.
+fn Group.category_fields(self) -> List<Text> {
+  List.filled_by(@rows[0].size, field_name)
+    .filter(field => cell(@rows[0], field) is :category(_) and @condition?.field != field)
+}
+
+fn Group.categories(self, field: Str) -> Set<Text> {
+  Set.of(@rows.filter_map(row => if cell(row, field) is :category(name) { name } else { none }))
+}
+
+// The largest come first. Ties go by field, and then by category.
+fn groups_of(rows: [Row], min_support: Int) -> List<Group> {
+  whole = Group { condition: none, rows }
+  var groups: List<Group> = [whole]
+  for field in whole.category_fields() {
+    for category in whole.categories(field).keys().sorted() {
+      members = rows.filter(row => cell(row, field) == :category(category))
+      groups.push(Group { condition: Condition { field, category }, rows: members })
+    }
+  }
+
+  groups.filter(group => group.rows.size >= min_support).sorted_by(group => -group.rows.size)
+}
+
+// Everything but the linear relations.
+fn Group.simple_rules(self, max_categories: Int) -> List<Rule> {
+  var rules = List<Rule>()
+  for field in @category_fields() {
+    if @categories(field).size <= max_categories { rules.push(:one_of(field, @categories(field))) }
+  }
+
+  for left in @integer_fields() {
+    values = @rows.map(row => number(row, left)).sorted()
+    rules.push(:range(left, values[0], values[values.size - 1]))
+    for right in @integer_fields() {
+      if left != right and @rows.all(row => number(row, left) <= number(row, right)) {
+        is_strict = @rows.all(row => number(row, left) < number(row, right))
+        rules.push(:ordering(left, right, is_strict))
+      }
+    }
+  }
+
+  rules
+}
+
+fn subsets_of(fields: [Text]) -> List<List<Text>> {
+  last = fields.last() else return [[]]
+  subsets_of(fields[..fields.size - 1]).flat_map(subset => [subset, subset + [last]])
+}
+
+// Returns the first row, and each that doesn't lie in the flat space that those before it span.
+// It's schoolbook elimination on the rows themselves, where the miner uses their covariances.
+fn spanning_rows(rows: [Row], fields: [Text]) -> List<Row> {
+  var spanning: List<Row> = [rows[0]], directions = List<(Size, List<Integer>)>()
+  for row in rows {
+    var step =
+      fields.map(field => Integer.from_int(number(row, field)).sub_int(number(rows[0], field)))
+    for (pivot, direction) in directions {
+      step = List.filled_by(
+        step.size,
+        i => step[i].mul(direction[pivot]).sub(direction[i].mul(step[pivot])),
+      )
+    }
+
+    if step.find_where(n => not n.is_zero()) is some(pivot) {
+      directions.push((pivot, step))
+      spanning.push(row)
+    }
+  }
+
+  spanning
+}
+
+// The sets of fields that are related, but wouldn't be without any one of them.
+fn Group.related_sets(self, max_fields: Int) -> Set<List<Text>> {
+  rows = spanning_rows(@rows, @integer_fields())
+  related = subsets_of(@integer_fields())
+    .filter(fields => fields.size <= max_fields and spanning_rows(rows, fields).size <= fields.size)
+
+  Set.of(
+    related.filter(
+      fields => fields.size >= 2
+        and not related.any(
+          fewer => fewer.size < fields.size and fewer.all(field => fields.has(field))
+        )
+    )
+  )
+}
+
+// A set of fields that needs all of its members has just one relation that passes this.
+fn Group.expect_relation(self, terms: [Term], constant: Integer) {
+  var divisor = Nat.zero()
+  for term in terms { divisor = divisor.gcd(term.coefficient.magnitude) }
+  expect divisor == Nat.from_u64(1) and terms[terms.size - 1].coefficient.sign() > 0
+
+  for row in @rows {
+    var rest = constant
+    for term in terms {
+      rest = rest.sub(term.coefficient.mul_int(number(row, term.field)))
+    }
+
+    expect rest.is_zero()
+  }
+}
+
+test "the search proposes just the rules that each group obeys" (seed: u32) {
+  trial = trial_for(seed)
+  options = Options { ..trial.options, keep_redundant: true }
+  findings = mine_rows(trial.rows, options).findings
+  groups = groups_of(trial.rows, options.min_support)
+  expect findings.chunks_by(finding => finding.condition).map(run => run[0].condition)
+    == groups.map(group => group.condition)
+
+  for group in groups {
+    var simple = List<Rule>(), related = List<List<Text>>()
+    for finding in findings.filter(finding => finding.condition == group.condition) {
+      expect finding.support == group.rows.size
+      if finding.rule is :linear(terms, constant) {
+        group.expect_relation(terms, constant)
+        related.push(terms.map(term => term.field))
+      } else {
+        simple.push(finding.rule)
+      }
+    }
+
+    expected = group.simple_rules(options.max_categories)
+    expect simple.size == expected.size and expected.all(rule => simple.has(rule))
+    expect related.sorted() == group.related_sets(options.max_linear_fields).keys().sorted()
+  }
+}
+
+test "the search counts one candidate for each set of fields in each group" (seed: u32) {
+  trial = trial_for(seed)
+  widest = max(trial.options.max_linear_fields, 2)
+  expected = groups_of(trial.rows, trial.options.min_support).sum(
+    group => group.category_fields().size
+      + subsets_of(group.integer_fields()).count(fields => 1 <= fields.size <= widest)
+  )
+
+  report = mine_rows(trial.rows, trial.options)
+  expect report.is_complete and report.candidates_tried == expected
+}

@@ -1,0 +1,86 @@
+// Makes tables that have plenty to find. Independent random values would almost never be related.
+
+import miner { Options, Value }
+import random { Rng }
+
+import ./rows { Row }
+
+pub data Trial { rows: List<Row>, options: Options }
+
+// Returns up to 150 rows, with up to three fields of categories and seven of integers in any order.
+pub fn trial_for(seed: u32) -> Trial {
+  var rng = random.new(seed)
+  height = 1 + rng.below(pick(edit rng, [4, 12, 40, 150]))
+
+  var codes = List<List<Int>>(), numbers = List<List<Int>>()
+  for _ in 0..rng.below(4) { codes.push(code_column(edit rng, height, codes)) }
+  for _ in 0..1 + rng.below(7) {
+    numbers.push(number_column(edit rng, height, codes, numbers))
+  }
+
+  var columns = codes.map(column => column.map(code => Value.category("k{code}")))
+    + numbers.map(column => column.map(n => Value.integer(n)))
+
+  rng.shuffle(edit columns)
+  Trial {
+    rows: List.filled_by(height, row => columns.map(column => column[row])),
+    options: Options {
+      min_support: 1 + rng.below(1 + height / 4),
+      max_linear_fields: pick(edit rng, [0, 1, 2, 3, 3, 4, 5, 6, 7, 100]),
+      max_categories: pick(edit rng, [0, 1, 3, 16, 16, 100]),
+    },
+  }
+}
+
+fn pick(edit rng: Rng, choices: [Int]) -> Int { choices[rng.below(choices.size)] }
+
+// Half of the later fields merge an earlier one's categories, as countries do cities.
+fn code_column(edit rng: Rng, height: Size, earlier: [List<Int>]) -> List<Int> {
+  if rng.chance(0.5) and rng.choice(earlier) is some(finer) {
+    merged = 1 + rng.below(3)
+    return finer.map(code => code / merged)
+  }
+
+  count = pick(edit rng, [1, 2, 2, 3, 5, 8, 24])
+  List.filled_by(height, _ => rng.below(count))
+}
+
+// A field may follow one pattern in a category, and another in the rest of the rows.
+fn number_column(
+  edit rng: Rng,
+  height: Size,
+  codes: [List<Int>],
+  earlier: [List<Int>],
+) -> List<Int> {
+  usual = pattern(edit rng, height, earlier)
+  if rng.chance(0.7) { return usual }
+  condition = rng.choice(codes) else return usual
+  special = pattern(edit rng, height, earlier)
+  List.filled_by(height, row => if condition[row] == 0 { special[row] } else { usual[row] })
+}
+
+const extremes = [Int.min_value(), Int.min_value() + 1, -1, 0, 1 << 62, Int.max_value()]
+
+// The sums wrap around on purpose, which leaves a relation that's only nearly true.
+fn pattern(edit rng: Rng, height: Size, earlier: [List<Int>]) -> List<Int> {
+  offset = rng.between(-5, 5)
+  var values = List.filled(height, offset)
+  match rng.below(12) {
+    0 => {}
+    1 => for edit value in values { value = pick(edit rng, extremes) }
+    2 => if rng.choice(earlier) is some(lower) {
+      least_gap = rng.below(2)
+      values = lower.map(n => n +% least_gap +% rng.below(4))
+    }
+    3..=6 if earlier.size > 0 => for column in earlier {
+      weight = rng.between(-3, 3)
+      for row, n in column { values[row] = values[row] +% weight *% n }
+    }
+    else => {
+      spread = pick(edit rng, [2, 10, 1000])
+      for edit value in values { value += rng.below(spread) }
+    }
+  }
+
+  values
+}
