@@ -3,6 +3,9 @@
 
 pub module
 
+// Every index and every sum has to be proved safe, here and in src/.
+must only panic explicitly
+
 import ./src/budget { Budget }
 import ./src/findings
 import ./src/options as search_options
@@ -65,6 +68,8 @@ pub fn mine<Record, E>(
   claim if succeeds {
     result.is_complete or result.candidates_tried == options.max_candidates
   }
+
+  claim terminates
 
   values = Table.read(samples, fields, accessor)
   groups = values.groups(options.min_support)

@@ -6,8 +6,8 @@ pub type Budget {
   pub readonly cap: Limit,
   pub readonly spent: Limit,
   pub readonly has_refused: Bool,
-}
-  claim @spent <= @cap and (not @has_refused or @spent == @cap)
+} where spent <= cap
+  claim not @has_refused or @spent == @cap
 
 pub fn Budget.new(cap: Limit) -> Budget { Budget { cap, spent: 0, has_refused: false } }
 

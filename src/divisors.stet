@@ -12,9 +12,10 @@ pub fn common_divisor(numbers: [Integer]) -> Integer {
 }
 
 pub fn exact_quotient(dividend: Integer, divisor: Integer) -> Integer {
+  proved require divisor.value() != 0
   claim result.value() * divisor.value() == dividend.value()
 
-  division = dividend.div_rem_truncated(divisor) else panic("a divisor is never zero")
+  division = dividend.div_rem_truncated(divisor) else never
   if not division.remainder.is_zero() { panic("this division was meant to be exact") }
   division.quotient
 }

@@ -1,6 +1,7 @@
 // Drops the findings that follow from others.
 
 import ./any_record { AnyRecord }
+import ./divisors { exact_quotient }
 import ./facts { Facts }
 import ./findings { Condition, Finding, Rule }
 
@@ -8,6 +9,7 @@ import ./findings { Condition, Finding, Rule }
 // order decides how much is dropped: it's best to have unconditional findings first, and those that
 // share a condition together.
 pub fn without_redundant(findings: [Finding]) -> List<Finding> {
+  claim never panics except [exact_quotient, "deep recursion"]
   claim every finding in result { findings.has(finding) }
   claim every record: AnyRecord {
     if record.passes(result) { record.passes(findings) }

@@ -10,10 +10,16 @@ import ./divisors { common_divisor, exact_quotient }
 import ./exact_sum { ExactSum }
 import ./findings { Rule, Term }
 
-// An integer field's values in the rows that are being searched. There's at least one.
-pub data Series { field: Text, values: List<Int>, total: i128 }
+// Wide enough for the sum of any list of Ints, and narrow enough that two can be subtracted.
+type Total = i128 where -(1 << 120) <= it <= 1 << 120
+
+// An integer field's values in the rows that are being searched.
+pub data Series { field: Text, values: List<Int>, total: Total } where values.size > 0
 
 pub fn Series.new(field: Str, take values: List<Int>) -> Series {
+  require values.size > 0
+  claim result.values.size == (old values).size
+
   total = values.sum(value => i128(value))
   Series { field, values, total }
 }
@@ -28,8 +34,13 @@ pub fn RelationFinder.new() -> RelationFinder { RelationFinder { covariances: Ma
 // last coefficient is positive. If fewer of them are already related, this is none, since any
 // relation among them all then follows from smaller ones.
 pub fn RelationFinder.relation_among(edit self, numbers: [Series], chosen: [Size]) -> Rule? {
+  proved require chosen.size > 0 and every at in chosen { at < numbers.size }
+  proved require have_same_rows(numbers)
+
   var matrix = List<List<Integer>>()
   for row, a in chosen {
+    invariant matrix.size == row and every i, done in matrix { done.size == chosen.size - i }
+
     matrix.push(
       chosen[row..].map(
         b => copy @covariances.get_or_insert_by((a, b), () => covariance(numbers[a], numbers[b]))
@@ -50,8 +61,14 @@ pub fn RelationFinder.relation_among(edit self, numbers: [Series], chosen: [Size
   :linear(terms, constant.total())
 }
 
+pub spec fn have_same_rows(numbers: [Series]) -> Bool {
+  every series in numbers { series.values.size == numbers[0].values.size }
+}
+
 // The covariance times the square of the number of rows, which makes it a whole number.
 fn covariance(a: Series, b: Series) -> Integer {
+  proved require a.values.size == b.values.size
+
   var products = ExactSum()
   for row, value in a.values { products.add_product(value, b.values[row]) }
 
@@ -63,13 +80,22 @@ fn covariance(a: Series, b: Series) -> Integer {
 // is symmetric, so each row starts at the diagonal. Returns none unless the last pivot is the first
 // to be zero. No pivot can be negative, so the last weight is positive.
 fn null_vector(take rows: List<List<Integer>>) -> List<Integer>? {
+  proved require rows.size > 0 and is_triangle(rows)
+  claim if result is some(weights) { weights.size == (old rows).size }
+
   var matrix = rows, previous_pivot = Integer.from_int(1)
   last = matrix.size - 1
   for step in 0..last {
+    invariant is_triangle(matrix) and has_pivots(matrix, step)
+
     if matrix[step][0].is_zero() { return none }
 
     for row in step + 1..=last {
+      invariant is_triangle(matrix) and has_pivots(matrix, step + 1)
+
       for column in row..=last {
+        invariant is_triangle(matrix) and has_pivots(matrix, step + 1)
+
         scaled = matrix[row][column - row].mul(matrix[step][0])
         crossed = matrix[step][row - step].mul(matrix[step][column - step])
         matrix[row][column - row] = exact_quotient(scaled.sub(crossed), previous_pivot)
@@ -89,6 +115,15 @@ fn null_vector(take rows: List<List<Integer>>) -> List<Integer>? {
   }
 
   weights
+}
+
+spec fn is_triangle(rows: [List<Integer>]) -> Bool {
+  every i, row in rows { row.size == rows.size - i }
+}
+
+// Whether the first few rows each start with a number that can be divided by.
+spec fn has_pivots(rows: [List<Integer>], count: Int) -> Bool {
+  every i, row in rows { i >= count or (row.size > 0 and row[0].value() != 0) }
 }
 
 fn in_lowest_terms(weights: [Integer]) -> List<Integer> {

@@ -1,9 +1,10 @@
 // Proposes the rules that each group of a table's rows obeys.
 
 import ./budget { Budget }
+import ./divisors { exact_quotient }
 import ./findings { Condition, Finding, Rule }
-import ./options { Options }
-import ./relations { RelationFinder, Series }
+import ./options { Limit, Options }
+import ./relations { RelationFinder, Series, have_same_rows }
 import ./subsets
 import ./table { Groups, Table }
 
@@ -14,6 +15,11 @@ pub fn propose(
   options: Options,
   edit budget: Budget,
 ) -> List<Finding> {
+  proved require every _, rows in groups { table.has_rows(rows) }
+
+  // The recursion is in big's arithmetic.
+  claim never panics except [exact_quotient, "deep recursion"]
+
   var found = List<Finding>()
   for condition, rows in groups {
     (single, numbers) = search_single_fields(table, condition, rows, options, edit budget)
@@ -43,6 +49,9 @@ fn search_single_fields(
   options: Options,
   edit budget: Budget,
 ) -> (List<Rule>, List<Series>) {
+  proved require table.has_rows(rows)
+  claim every series in result.1 { series.values.size == rows.size }
+
   var rules = List<Rule>(), numbers = List<Series>()
   for field, column in table.columns {
     if condition?.field == field { continue }
@@ -65,40 +74,55 @@ fn search_single_fields(
 
 // Returns the orderings and linear relations, trying smaller sets of fields first.
 fn search_field_sets(numbers: [Series], options: Options, edit budget: Budget) -> List<Rule> {
-  var relations = List<Rule>(), orderings = List<Ordering>(), finder = RelationFinder()
+  proved require have_same_rows(numbers)
+
+  var search = SetSearch { max_linear_fields: options.max_linear_fields }
 
   // Pairs are always tried, for their orderings.
   for size in 2..=min(max(options.max_linear_fields, 2), numbers.size) {
-    each_candidate(numbers.size, size, edit budget, chosen => {
-      if chosen is [a, b] {
-        if ordering_of(numbers[a], numbers[b]) is some(found) { orderings.push(found) }
-        if ordering_of(numbers[b], numbers[a]) is some(found) { orderings.push(found) }
-      }
-
-      if size <= options.max_linear_fields
-          and finder.relation_among(numbers, chosen) is some(rule) {
-        relations.push(rule)
-      }
-    })
+    search.try_every_set(numbers, size, edit budget)
   }
 
   // If a < b < c, this puts a < c after the two orderings that imply it.
-  orderings.sort_by(ordering => ordering.total_gap)
-  relations + orderings.map(ordering => ordering.rule)
+  search.orderings.sort_by(ordering => ordering.total_gap)
+  take search.relations + search.orderings.map(ordering => ordering.rule)
 }
 
-// Visits each way to choose `size` positions out of 0..count, for as long as the budget lasts.
-fn each_candidate(count: Size, size: Size, edit budget: Budget, visit: fn([Size])) {
-  require size <= count
+// What has been found so far among the integer fields of one group.
+type SetSearch {
+  max_linear_fields: Limit,
+  finder: RelationFinder = RelationFinder(),
+  relations: List<Rule> = [],
+  orderings: List<Ordering> = [],
+}
+
+// Tries each way to choose `size` of the fields, for as long as the budget lasts.
+fn SetSearch.try_every_set(edit self, numbers: [Series], size: Size, edit budget: Budget) {
+  proved require 0 < size <= numbers.size and have_same_rows(numbers)
   claim terminates
 
   var chosen = subsets.first(size)
   loop {
+    invariant chosen.size == size and subsets.is_subset(chosen, numbers.size)
     decreases budget.cap - budget.spent
 
     if not budget.spend() { return }
-    visit(chosen)
-    if not subsets.advance(edit chosen, count) { return }
+    @try_set(numbers, chosen)
+    if not subsets.advance(edit chosen, numbers.size) { return }
+  }
+}
+
+fn SetSearch.try_set(edit self, numbers: [Series], chosen: [Size]) {
+  proved require chosen.size > 0 and subsets.is_subset(chosen, numbers.size)
+  proved require have_same_rows(numbers)
+
+  if chosen is [a, b] {
+    if ordering_of(numbers[a], numbers[b]) is some(found) { @orderings.push(found) }
+    if ordering_of(numbers[b], numbers[a]) is some(found) { @orderings.push(found) }
+  }
+
+  if chosen.size <= @max_linear_fields and @finder.relation_among(numbers, chosen) is some(rule) {
+    @relations.push(rule)
   }
 }
 
@@ -113,6 +137,8 @@ fn range_of(series: Series) -> Rule {
 }
 
 fn categories_of(field: Str, values: [Text], rows: [Size], options: Options) -> Rule? {
+  proved require every row in rows { row < values.size }
+
   var seen = Set<Text>()
   for row in rows {
     seen.add(values[row])
@@ -127,6 +153,8 @@ data Ordering { rule: Rule, total_gap: i128 }
 
 // The strongest of left < right and left <= right that holds.
 fn ordering_of(left: Series, right: Series) -> Ordering? {
+  proved require left.values.size == right.values.size
+
   var is_strict = true
   for row, value in left.values {
     if value > right.values[row] { return none }

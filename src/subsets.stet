@@ -2,10 +2,22 @@
 // positions all come before any that has a later one, so a search that's cut short has still
 // finished with the first fields.
 
-pub fn first(size: Size) -> List<Size> { List.filled_by(size, i => Size(i)) }
+// A subset's positions are in rising order.
+pub spec fn is_subset(chosen: [Size], count: Int) -> Bool {
+  (every at in chosen { at < count }) and every i in 1..chosen.size { chosen[i - 1] < chosen[i] }
+}
 
-// Moves on to the next subset, or returns false after the last. Each is in rising order.
+pub fn first(size: Size) -> List<Size> {
+  claim result.size == size and every i, at in result { at == i }
+
+  List.filled_by(size, i => Size(i))
+}
+
+// Moves on to the next subset, or returns false after the last.
 pub fn advance(edit chosen: [Size], count: Size) -> Bool {
+  proved require is_subset(chosen, count)
+  claim is_subset(chosen, count)
+
   for i in 0..chosen.size {
     bound = if i + 1 < chosen.size { chosen[i + 1] } else { count }
     if chosen[i] + 1 < bound {

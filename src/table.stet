@@ -83,12 +83,15 @@ fn read_column<Record, E>(
   fail MixedField { field }
 }
 
-fn Table.value(self, row: Size, field: Str) -> Value {
-  claim @columns.has(field) and result == @cell(row, field)
+data NoSuchCell {}
 
-  match @columns[field] {
-    :integers(values) => :integer(values[row])
-    :categories(values) => :category(values[row])
+fn Table.value(self, row: Size, field: Str) -> Value fails NoSuchCell {
+  claim if succeeds { @columns.has(field) and result == @cell(row, field) }
+
+  column = @columns.get(field) else fail NoSuchCell {}
+  match column {
+    :integers(values) => :integer(values.get(row) else fail NoSuchCell {})
+    :categories(values) => :category(values.get(row) else fail NoSuchCell {})
   }
 }
 
@@ -152,7 +155,7 @@ fn Table.obeys(self, row: Size, rule: Rule) -> Bool {
 
   claim if result { rule.is_true_of(field => @cell(row, field)) }
 
-  rule.holds(row, (at, field) => @value(at, field))
+  rule.holds(row, (at, field) => @value(at, field)) catch NoSuchCell(_) { false }
 }
 
 // The claims above are written in terms of these definitions. No claim relies on what they give for
@@ -175,6 +178,10 @@ pub spec fn Column.at(self, row: Int) -> Value {
 
 pub spec fn Table.cell(self, row: Int, field: Str) -> Value {
   if @columns.get(field) is some(column) { column.at(row) } else { :integer(0) }
+}
+
+pub spec fn Table.has_rows(self, rows: [Size]) -> Bool {
+  rows.size > 0 and every row in rows { row < @size }
 }
 
 pub spec fn Table.is_group(self, condition: Condition?, rows: [Size]) -> Bool {

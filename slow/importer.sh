@@ -1,0 +1,41 @@
+#!/bin/sh
+# Adds the package to a new project, as a user would. An importer has to prove the package's guards
+# again, for its own record type and for an accessor that may have side effects. Run this from the
+# project's top.
+set -eu
+
+package=$PWD
+project=$(mktemp -d)
+trap 'rm -rf "$project"' EXIT
+cd "$project"
+
+stet new . tool empty > /dev/null
+stet add "$package" local/miner > added.txt 2>&1 || { cat added.txt; exit 1; }
+if grep -E 'unproved|may not terminate' added.txt; then exit 1; fi
+
+cat > src/main.stet <<'END'
+import local/miner { Value }
+
+data Call { name: Text, input: Int }
+
+fn main() {
+  calls = List.filled_by(10, input => Call { name: "abs", input })
+  var reads = 0
+  report = miner.mine(calls, ["input"], (call, _) => {
+    reads += 1
+    Value.integer(call.input)
+  })
+
+  broken = miner.violations(report.findings, Call { name: "abs", input: 10 }, (call, field) => {
+    Console.print("reading {field} of {call.name}")
+    Value.integer(call.input)
+  })
+
+  for finding in broken { Console.print("{finding}, from {reads} reads") }
+}
+END
+
+stet release
+test "$(out/main)" = "reading input of abs
+0 <= input <= 9 (10 samples), from 10 reads"
+echo "The package can be imported."
