@@ -122,5 +122,24 @@ pub fn violations<Record, E>(
   record: Record,
   accessor: fn(Record, Str) -> Value fails E,
 ) -> List<Finding> fails E {
+  spec is_readable = every finding in checks {
+    every field in finding.fields() { accessor(record, field) succeeds }
+  }
+
+  claim if is_readable {
+    succeeds
+      and result
+        == checks.filter(finding => not finding.is_passed_by(field => accessor(record, field)))
+  }
+
+  // No broken finding goes unreported, and no other is reported.
+  claim if is_readable {
+    succeeds and every finding in checks {
+      result.has(finding) == not finding.is_passed_by(field => accessor(record, field))
+    }
+  }
+
+  claim terminates
+
   checks.filter(finding => finding.check(record, accessor) == :broken)
 }

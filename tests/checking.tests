@@ -70,6 +70,22 @@ test "violations lists just the broken findings, in order" {
   expect miner.violations(checks, labeled("sale", [1, 4]), cell).is_empty()
 }
 
+test "violations lists every broken finding, however many there are" {
+  checks = List.filled_by(1000, n => everywhere(:range("a", 0, n % 500)))
+  expect miner.violations(checks, row_of([400]), cell) == checks[..400] + checks[500..900]
+}
+
+test "a finding only asks for the fields that it names" {
+  var asked = List<Text>()
+  checks = [when("a", "refund", :range("b", 0, 1)), everywhere(:ordering("d", "c", true))]
+  _ = miner.violations(checks, labeled("sale", [1, 2, 3, 4]), (row, field) => {
+    asked.push(field)
+    cell(row, field)
+  })
+
+  expect asked == ["a", "d", "c"]
+}
+
 data NotANumber {}
 
 fn parsed(text: Str, _field: Str) -> Value { :integer(text.to_int() else fail NotANumber {}) }

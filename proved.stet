@@ -1,0 +1,24 @@
+// Claims that need a caller. A user's accessor may panic, so these use one that can't, on records
+// that can hold any values. Nothing here runs.
+
+import ./miner { Finding, MixedField, Options, Report, Value }
+import ./src/divisors { exact_quotient }
+
+pub type Record = Map<Text, Value>
+
+fn field_of(record: Record, field: Str) -> Value { record.get(field) else :integer(0) }
+
+pub fn checking_never_crashes(findings: [Finding], record: Record) -> List<Finding> {
+  claim never panics
+
+  miner.violations(findings, record, field_of)
+}
+
+// The two functions that are let off each have one `panic`, which tests the miner's own work. The
+// recursion is in big's arithmetic.
+pub fn mining_never_crashes(samples: [Record], fields: [Str], options: Options) -> Report
+    fails MixedField {
+  claim never panics except [miner.mine, exact_quotient, "deep recursion"]
+
+  miner.mine(samples, fields, field_of, options)
+}
