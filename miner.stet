@@ -6,6 +6,7 @@ pub module
 // Every index and every sum has to be proved safe, here and in src/.
 must only panic explicitly
 
+import ./src/any_record { AnyRecord }
 import ./src/budget { Budget }
 import ./src/findings
 import ./src/options as search_options
@@ -62,6 +63,19 @@ pub fn mine<Record, E>(
             samples.size
           }
     }
+  }
+
+  // Any record that passes the findings also passes all that the search proposed.
+  claim if succeeds {
+    search.propose.calls.size == 1 and every search.propose(_, _, _, _) returned proposed {
+      every record: AnyRecord {
+        if record.passes(result.findings) { record.passes(proposed) }
+      }
+    }
+  }
+
+  claim if succeeds and options.keep_redundant {
+    every search.propose(_, _, _, _) returned proposed { result.findings == proposed }
   }
 
   claim if succeeds { result.candidates_tried <= options.max_candidates }

@@ -2,9 +2,10 @@
 
 import json
 import miner { Options }
-import random
+import random { Rng }
 
 import ./rows { Row, cell, mine_rows, row_of }
+import ./tables { trial_for }
 
 type Label = red | green | blue
 type Few = Int where 0 <= it <= 5
@@ -65,4 +66,34 @@ test "a report is complete just when its cap was enough" (samples: Samples, sett
   expect capped.candidates_tried == min(full.candidates_tried, settings.max_candidates)
   expect capped.is_complete == (full.candidates_tried <= settings.max_candidates)
   if capped.is_complete { expect capped == full }
+}
+
+// One sample with a few of another's values, or with numbers that are off by one.
+fn nearly_a_sample(edit rng: Rng, rows: [Row]) -> Row {
+  other = rows[rng.below(rows.size)]
+  var row = rows[rng.below(rows.size)]
+  for _ in 0..1 + rng.below(3) {
+    at = rng.below(row.size)
+    row[at] = if row[at] is :integer(n) and rng.chance(0.5) {
+      :integer(n +% rng.between(-1, 1))
+    } else {
+      other[at]
+    }
+  }
+
+  row
+}
+
+test "dropping what's redundant doesn't change which records are flagged" (seed: u32) {
+  trial = trial_for(seed)
+  kept = mine_rows(trial.rows, trial.options).findings
+  all = mine_rows(trial.rows, Options { ..trial.options, keep_redundant: true }).findings
+  expect kept == all.filter(finding => kept.has(finding))
+
+  var rng = random.new(seed)
+  for _ in 0..100 {
+    row = nearly_a_sample(edit rng, trial.rows)
+    expect miner.violations(kept, row, cell).is_empty()
+      == miner.violations(all, row, cell).is_empty()
+  }
 }

@@ -79,12 +79,15 @@ fn every_record() -> List<Sample> {
   records
 }
 
+// Repeating each sample raises the support, and leaves the model's answer as it was.
 test "the findings flag just the records that break a rule of the samples" (
   samples: Samples,
   min_support: Threshold,
 ) {
   set_time_limit(120s)
-  findings = mine_rows(samples.map(sample => sample.row()), Options { min_support }).findings
+  copies = each(1, 100)
+  rows = samples.flat_map(sample => List.filled(copies, sample.row()))
+  findings = mine_rows(rows, Options { min_support: min_support * copies }).findings
   for record in every_record() {
     row = record.row()
     passes = findings.all(finding => finding.check(row, cell) != :broken)
