@@ -78,6 +78,11 @@ pub fn mine<Record, E>(
     every search.propose(_, _, _, _) returned proposed { result.findings == proposed }
   }
 
+  // A list of categories is sorted, so it doesn't show which sample came first.
+  claim if succeeds {
+    every finding in result.findings { finding.rule.has_sorted_categories() }
+  }
+
   claim if succeeds { result.candidates_tried <= options.max_candidates }
   claim if succeeds {
     result.is_complete or result.candidates_tried == options.max_candidates

@@ -134,6 +134,10 @@ pub spec fn Rule.fields(self) -> [Text] {
   }
 }
 
+pub spec fn Rule.has_sorted_categories(self) -> Bool {
+  if self is :one_of(_, categories) { categories.keys().is_sorted() } else { true }
+}
+
 pub spec fn are_integers(terms: [Term], value_of: fn(Str) -> Value) -> Bool {
   every term in terms { value_of(term.field) is :integer(_) }
 }

@@ -36,6 +36,7 @@ pub fn RelationFinder.new() -> RelationFinder { RelationFinder { covariances: Ma
 pub fn RelationFinder.relation_among(edit self, numbers: [Series], chosen: [Size]) -> Rule? {
   proved require chosen.size > 0 and every at in chosen { at < numbers.size }
   proved require have_same_rows(numbers)
+  claim if result is some(rule) { rule is :linear(..) }
 
   var matrix = List<List<Integer>>()
   for row, a in chosen {

@@ -16,6 +16,7 @@ pub fn propose(
   edit budget: Budget,
 ) -> List<Finding> {
   proved require every _, rows in groups { table.has_rows(rows) }
+  claim every finding in result { finding.rule.has_sorted_categories() }
 
   // The recursion is in big's arithmetic.
   claim never panics except [exact_quotient, "deep recursion"]
@@ -51,6 +52,7 @@ fn search_single_fields(
 ) -> (List<Rule>, List<Series>) {
   proved require table.has_rows(rows)
   claim every series in result.1 { series.values.size == rows.size }
+  claim every rule in result.0 { rule.has_sorted_categories() }
 
   var rules = List<Rule>(), numbers = List<Series>()
   for field, column in table.columns {
@@ -75,6 +77,7 @@ fn search_single_fields(
 // Returns the orderings and linear relations, trying smaller sets of fields first.
 fn search_field_sets(numbers: [Series], options: Options, edit budget: Budget) -> List<Rule> {
   proved require have_same_rows(numbers)
+  claim every rule in result { rule is not :one_of(..) }
 
   var search = SetSearch { max_linear_fields: options.max_linear_fields }
 
@@ -95,6 +98,8 @@ type SetSearch {
   relations: List<Rule> = [],
   orderings: List<Ordering> = [],
 }
+  claim every rule in @relations { rule is :linear(..) }
+  claim every ordering in @orderings { ordering.rule is :ordering(..) }
 
 // Tries each way to choose `size` of the fields, for as long as the budget lasts.
 fn SetSearch.try_every_set(edit self, numbers: [Series], size: Size, edit budget: Budget) {
@@ -127,6 +132,13 @@ fn SetSearch.try_set(edit self, numbers: [Series], chosen: [Size]) {
 }
 
 fn range_of(series: Series) -> Rule {
+  // It's the narrowest range that has all of the values.
+  claim result is :range(field, least, greatest)
+    and field == series.field
+    and series.values.has(least)
+    and series.values.has(greatest)
+    and every value in series.values { least <= value <= greatest }
+
   var low = series.values[0], high = series.values[0]
   for value in series.values {
     low = min(low, value)
@@ -138,6 +150,18 @@ fn range_of(series: Series) -> Rule {
 
 fn categories_of(field: Str, values: [Text], rows: [Size], options: Options) -> Rule? {
   proved require every row in rows { row < values.size }
+
+  // It lists just the categories that these rows have.
+  claim if result is some(rule) {
+    rule is :one_of(name, listed)
+      and name == field
+      and listed.size <= options.max_categories
+      and rule.has_sorted_categories()
+      and (every row in rows { listed.has(values[row]) })
+      and every category in listed {
+        any row in rows { values[row] == category }
+      }
+  }
 
   var seen = Set<Text>()
   for row in rows {
@@ -154,6 +178,13 @@ data Ordering { rule: Rule, total_gap: i128 }
 // The strongest of left < right and left <= right that holds.
 fn ordering_of(left: Series, right: Series) -> Ordering? {
   proved require left.values.size == right.values.size
+  claim (result is not none) == every row, value in left.values { value <= right.values[row] }
+  claim if result is some(found) {
+    found.rule is :ordering(lower, upper, strict)
+      and lower == left.field
+      and upper == right.field
+      and strict == every row, value in left.values { value < right.values[row] }
+  }
 
   var is_strict = true
   for row, value in left.values {

@@ -59,6 +59,21 @@ test "shuffling the samples changes nothing" (samples: Samples, settings: Settin
   expect after == before and json.encode(after.findings) == json.encode(before.findings)
 }
 
+test "shuffling a larger table changes nothing, wherever the cap stops the search" (seed: u32) {
+  trial = trial_for(seed)
+  var rows = copy trial.rows, rng = random.new(seed)
+  rng.shuffle(edit rows)
+  options = Options {
+    ..trial.options,
+    max_candidates: each(rng.below(200), Int.max_value()),
+    keep_redundant: each(false, true),
+  }
+
+  before = mine_rows(trial.rows, options)
+  after = mine_rows(rows, options)
+  expect after == before and json.encode(after.findings) == json.encode(before.findings)
+}
+
 test "a report is complete just when its cap was enough" (samples: Samples, settings: Settings) {
   rows = samples.map(sample => sample.row())
   capped = mine_rows(rows, settings.options())

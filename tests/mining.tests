@@ -15,6 +15,13 @@ test "categories are listed in order, unless there are too many" {
   expect mine_rows(rows, Options { min_support: 4, max_categories: 2 }).findings.is_empty()
 }
 
+test "a long list of categories is in order too" {
+  names = List.filled_by(each(4, 17, 1000), n => n.zero_pad(3))
+  rows = names.reversed().map(name => labeled(name, []))
+  expect statements(mine_rows(rows, Options { min_support: 2, max_categories: 1000 }))
+    == ["a is one of {names.map(name => "\"{name}\"").join(", ")}"]
+}
+
 test "a finding needs as many samples as the threshold" {
   rows = [row_of([1]), row_of([1]), row_of([2])]
   expect mine_rows(rows, Options { min_support: 3 }).findings.map(found => found.support) == [3]
