@@ -79,11 +79,35 @@ fn search_field_sets(numbers: [Series], options: Options, edit budget: Budget) -
   proved require have_same_rows(numbers)
   claim every rule in result { rule is not :one_of(..) }
 
+  // Unless the cap stops it, every pair is tried, and every larger set that the caller allows.
+  claim every set: List<Size> {
+    if not budget.has_refused
+        and subsets.is_subset(set, numbers.size)
+        and (set.size == 2 or 2 < set.size <= options.max_linear_fields) {
+      was_tried(set)
+    }
+  }
+
+  claim SetSearch.try_set.calls.size == budget.spent - old budget.spent
+
   var search = SetSearch { max_linear_fields: options.max_linear_fields }
 
   // Pairs are always tried, for their orderings.
-  for size in 2..=min(max(options.max_linear_fields, 2), numbers.size) {
+  for size in 2..min(max(options.max_linear_fields, 2), numbers.size) + 1 {
+    invariant SetSearch.try_set.calls.size == budget.spent - old budget.spent
+    invariant every set: List<Size> {
+      if not budget.has_refused and subsets.is_subset(set, numbers.size) and 2 <= set.size < size {
+        was_tried(set)
+      }
+    }
+
     search.try_every_set(numbers, size, edit budget)
+  }
+
+  prove every set: List<Size> {
+    if subsets.is_subset(set, numbers.size) { set.size <= numbers.size }
+  } by {
+    subsets.positions_rise(set)
   }
 
   // If a < b < c, this puts a < c after the two orderings that imply it.
@@ -106,15 +130,43 @@ fn SetSearch.try_every_set(edit self, numbers: [Series], size: Size, edit budget
   proved require 0 < size <= numbers.size and have_same_rows(numbers)
   claim terminates
 
+  // Each set that's tried is paid for, and they're all tried unless the budget says no.
+  claim SetSearch.try_set.calls.size == budget.spent - old budget.spent
+  claim if old budget.has_refused { budget.has_refused }
+  claim every set: List<Size> {
+    if not budget.has_refused and set.size == size and subsets.is_subset(set, numbers.size) {
+      was_tried(set)
+    }
+  }
+
   var chosen = subsets.first(size)
   loop {
     invariant chosen.size == size and subsets.is_subset(chosen, numbers.size)
+    invariant SetSearch.try_set.calls.size == budget.spent - old budget.spent
+    invariant every set: List<Size> {
+      if subsets.is_subset(set, numbers.size) and subsets.comes_before(set, chosen) {
+        was_tried(set)
+      }
+    }
+
     decreases budget.cap - budget.spent
 
     if not budget.spend() { return }
     @try_set(numbers, chosen)
+    prove every set: List<Size> {
+      if set.size == size and subsets.is_subset(set, numbers.size) {
+        was_tried(set) or subsets.comes_before(chosen, set)
+      }
+    } by {
+      subsets.one_comes_first(set, chosen)
+    }
+
     if not subsets.advance(edit chosen, numbers.size) { return }
   }
+}
+
+spec fn was_tried(set: [Size]) -> Bool {
+  any SetSearch.try_set(_, _, chosen) returned _ { chosen == set }
 }
 
 fn SetSearch.try_set(edit self, numbers: [Series], chosen: [Size]) {
