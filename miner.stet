@@ -145,10 +145,8 @@ pub fn violations<Record, E>(
     every field in finding.fields() { accessor(record, field) succeeds }
   }
 
-  claim if is_readable {
-    succeeds
-      and result
-        == checks.filter(finding => not finding.is_passed_by(field => accessor(record, field)))
+  claim if succeeds {
+    result == checks.filter(finding => finding.check(record, accessor) returns :broken)
   }
 
   // No broken finding goes unreported, and no other is reported.

@@ -22,3 +22,25 @@ pub fn mining_never_crashes(samples: [Record], fields: [Str], options: Options) 
 
   miner.mine(samples, fields, field_of, options)
 }
+
+// A generic function's claims are only proved for the calls that the package makes. These two have
+// them proved for any accessor, even one that fails.
+
+pub data Unreadable {}
+
+pub fn mine_with_any_accessor(
+  samples: [Int],
+  fields: [Str],
+  accessor: fn(Int, Str) -> Value fails Unreadable,
+  options: Options,
+) -> Report fails Unreadable | MixedField {
+  miner.mine(samples, fields, accessor, options)
+}
+
+pub fn violations_with_any_accessor(
+  findings: [Finding],
+  record: Int,
+  accessor: fn(Int, Str) -> Value fails Unreadable,
+) -> List<Finding> fails Unreadable {
+  miner.violations(findings, record, accessor)
+}
