@@ -21,5 +21,5 @@ The spec leaves these open. Each says what the package does today.
 - `mine` asks the accessor once for each sample and field, and a field that's named twice counts once.
 - Of several mixed fields, the first that was named is reported.
 - The order of the fields matters. A relation is solved for its last field, earlier fields are searched first, and of two findings that say the same thing, the one about earlier fields is kept.
-- Findings come a group at a time, in the order that the groups are searched. Within one come categories, constants, linear relations, ranges and then orderings.
+- Findings come a group at a time, in the order that the groups are searched. Within one come the categories that contain it, from the smallest up, and then lists of categories, constants, linear relations, ranges and then orderings.
 - A linear relation is in lowest terms, has no field that it doesn't need, and has a positive last coefficient.

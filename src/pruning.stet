@@ -86,7 +86,7 @@ fn Pruner.assume(edit self, rule: Rule) {
   }
 }
 
-fn only_category(rule: Rule) -> Condition? {
+pub fn only_category(rule: Rule) -> Condition? {
   claim every record: AnyRecord {
     if record.obeys(rule) { record.meets(result) }
   }

@@ -4,6 +4,7 @@ import ./budget { Budget }
 import ./divisors { exact_quotient }
 import ./findings { Condition, Finding, Rule }
 import ./options { Limit, Options }
+import ./pruning { only_category }
 import ./relations { RelationFinder, Series, have_same_rows }
 import ./subsets
 import ./table { Groups, Table }
@@ -24,7 +25,9 @@ pub fn propose(
   var found = List<Finding>()
   for condition, rows in groups {
     (single, numbers) = search_single_fields(table, condition, rows, options, edit budget)
-    rules = (single + search_field_sets(numbers, options, edit budget)).sorted_by(preference)
+    rules = (single + search_field_sets(numbers, options, edit budget)).sorted_by(
+      rule => preference(rule, groups)
+    )
     for rule in take rules { found.push(Finding { condition, rule, support: rows.size }) }
   }
 
@@ -32,13 +35,19 @@ pub fn propose(
 }
 
 // Of two rules that say the same thing, pruning keeps the earlier, so exact ones go first.
-fn preference(rule: Rule) -> Int {
+// Before those come the categories that contain this group, with the smallest first, because
+// pruning then knows a country's currency by the time that it gets to a city's.
+fn preference(rule: Rule, groups: Groups) -> (Int, Size) {
+  if only_category(rule) is some(outer) and groups.get(outer) is some(rows) {
+    return (0, rows.size)
+  }
+
   match rule {
-    :one_of(..) => 0
-    :range(_, low, high) if low == high => 1
-    :linear(..) => 2
-    :range(..) => 3
-    :ordering(..) => 4
+    :one_of(..) => (1, 0)
+    :range(_, low, high) if low == high => (2, 0)
+    :linear(..) => (3, 0)
+    :range(..) => (4, 0)
+    :ordering(..) => (5, 0)
   }
 }
 

@@ -1,6 +1,7 @@
-import miner { Options, Value }
+import miner { Condition, Finding, Options, Value }
 
 import ./rows { Row, labeled, mine_rows, row_of, statements }
+import ./tables { trial_for }
 
 fn kept(rows: [Row]) -> List<Text> { statements(mine_rows(rows, Options { min_support: 3 })) }
 
@@ -105,4 +106,47 @@ test "a category doesn't repeat the rules of one that contains it" {
     `when a is "US": 7 <= c <= 9`,
     `when b is "USD": a is "US"`,
   ]
+}
+
+test "a city doesn't repeat its country's currency, in whatever order the fields are named" {
+  places = List.filled(3, ["EUR", "FR", "Paris"])
+    + List.filled(3, ["EUR", "FR", "Lyon"])
+    + List.filled(4, ["EUR", "DE", "Bonn"])
+    + List.filled(3, ["USD", "US", "Reno"])
+
+  names = ["currency", "country", "city"]
+  order = each([0, 1, 2], [0, 2, 1], [1, 0, 2], [1, 2, 0], [2, 0, 1], [2, 1, 0])
+  report = miner.mine(
+    places,
+    order.map(at => names[at]),
+    (place, field) => Value.category(place[names.find(field) else panic("there's no {field}")]),
+    Options { min_support: 3 },
+  )
+
+  expect statements(report).has(`when country is "FR": currency is "EUR"`)
+  expect statements(report).filter(line => line.starts_with(`when city is "Paris"`))
+    == [`when city is "Paris": country is "FR"`]
+}
+
+// The category that a finding puts all of its samples in, if it does.
+fn container_of(finding: Finding) -> Condition? {
+  :one_of(field, categories) = finding.rule else return none
+  if categories.size == 1 { Condition { field, category: categories.key_at(0) } } else { none }
+}
+
+test "no rule is kept both for a category and for one that it's found to lie within" (seed: u32) {
+  trial = trial_for(seed)
+  found = mine_rows(trial.rows, trial.options).findings
+  all = mine_rows(trial.rows, Options { ..trial.options, keep_redundant: true }).findings
+  for link in all {
+    outer = container_of(link) else continue
+    own_rules = found.filter(own => own.condition == link.condition).map(own => own.rule)
+    for finding in found.filter(finding => finding.condition == outer) {
+      // If two categories have the same samples, naming one may be all that links it to the other.
+      names_a_twin = container_of(finding) is some(named)
+        and all.any(other => other.condition == named and other.support == finding.support)
+
+      expect names_a_twin or not own_rules.has(finding.rule)
+    }
+  }
 }
