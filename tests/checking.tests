@@ -99,3 +99,23 @@ test "an accessor's failure reaches the caller" {
 test "a finding reads back from JSON" (finding: Finding) {
   expect json.decode<Finding>(json.encode(finding)) == finding
 }
+
+// A round trip alone wouldn't notice a renamed field, which would strand the findings that are
+// saved.
+test "findings that were saved as JSON keep their meaning" {
+  findings: List<Finding> = [
+    when("a", "sale", :range("b", -1, 9)),
+    everywhere(:one_of("a", Set<Text>.of(["gift", "sale"]))),
+    everywhere(:ordering("b", "c", true)),
+    everywhere(linear([(-2, "b")], 6)),
+  ]
+
+  saved = [
+    `{"condition":{"field":"a","category":"sale"},"rule":{"range":["b",-1,9]},"support":1}`,
+    `{"rule":{"one_of":["a",["gift","sale"]]},"support":1}`,
+    `{"rule":{"ordering":["b","c",true]},"support":1}`,
+    `{"rule":{"linear":[[{"coefficient":"-2","field":"b"}],"6"]},"support":1}`,
+  ]
+
+  expect saved.map(text => json.decode<Finding>(text)) == findings
+}

@@ -28,6 +28,27 @@ test "a finding needs as many samples as the threshold" {
   expect mine_rows(rows, Options { min_support: 4 }).findings.is_empty()
 }
 
+test "the defaults are those in the README" {
+  expect Options {} == Options {
+    min_support: 10,
+    max_candidates: 1_000_000,
+    max_linear_fields: 3,
+    max_categories: 16,
+    keep_redundant: false,
+  }
+}
+
+test "categories that only look alike are kept apart" {
+  labels = ["", " ", "E", "e", "e ", "e\u{301}", "\u{e9}"]
+  rows = List.filled_by(labels.size, at => labeled(labels[at], [at]))
+  findings = mine_rows(rows).findings
+  for at, label in labels {
+    for n in 0..labels.size {
+      expect miner.violations(findings, labeled(label, [n]), cell).is_empty() == (n == at)
+    }
+  }
+}
+
 test "nothing is found without samples or without fields" {
   options = Options { min_support: 1 }
   expect miner.mine(List<Row>(), ["a"], cell, options).findings.is_empty()

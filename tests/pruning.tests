@@ -29,6 +29,11 @@ test "two loose links don't imply a strict ordering" {
   expect orderings(rows) == ["a < c", "a <= b", "b <= c"]
 }
 
+test "one strict link implies a strict ordering, wherever it is in the chain" {
+  expect orderings([row_of([1, 2, 2]), row_of([5, 6, 7])]) == ["a < b", "b <= c"]
+  expect orderings([row_of([1, 1, 2]), row_of([5, 6, 7])]) == ["a <= b", "b < c"]
+}
+
 test "orderings that imply each other aren't all dropped" {
   rows = [row_of([1, 1, 1]), row_of([5, 5, 5])]
   expect orderings(rows) == ["a <= b", "a <= c", "b <= a", "c <= a"]
@@ -84,6 +89,32 @@ test "a general relation isn't repeated for a category that fixes one of its fie
   expect kept(rows).filter(line => line.starts_with("when")) == [`when a is "exempt": c = 0`]
 }
 
+test "a general relation isn't repeated for a category that fixes a field at 1 either" {
+  rows = made_by((x, y) => labeled("taxed", [x, y, x + y]))
+    + made_by((x, _) => labeled("flat", [x, 1, x + 1]))
+
+  expect kept(rows).filter(line => line.starts_with("when")) == [`when a is "flat": c = 1`]
+}
+
+test "an ordering is dropped if it takes two relations together to imply it" {
+  rows = List.filled_by(8, corner => {
+    (start, short, long) = (corner / 4 * 100, corner / 2 % 2, 5 + corner % 2)
+    row_of([start, short, long, start + short, start + long])
+  })
+
+  expect orderings(rows).has("d < e")
+  expect not kept(rows).has("d < e")
+}
+
+test "a range is kept if it only follows from findings that come after it" {
+  corners = [(0, 0), (0, 7), (9, 0), (9, 7)]
+  expect kept(corners.map(((x, y)) => row_of([x, y, x + y])))
+    == ["c = a + b", "0 <= a <= 9", "0 <= b <= 7"]
+
+  expect kept(corners.map(((x, y)) => row_of([x + y, x, y])))
+    == ["c = a - b", "0 <= a <= 16", "0 <= b <= 9", "0 <= c <= 7"]
+}
+
 test "a range that allows every Int still says that its field is one" {
   rows = [Int.min_value(), 0, Int.max_value()].map(n => row_of([n]))
   expect kept(rows) == ["{Int.min_value()} <= a <= {Int.max_value()}"]
@@ -126,6 +157,16 @@ test "a city doesn't repeat its country's currency, in whatever order the fields
   expect statements(report).has(`when country is "FR": currency is "EUR"`)
   expect statements(report).filter(line => line.starts_with(`when city is "Paris"`))
     == [`when city is "Paris": country is "FR"`]
+}
+
+test "a list of categories is dropped if two containing categories allow no others" {
+  rows = ["xpA", "xpB", "xqC", "ypD", "yqE"].flat_map(word => {
+    letters = word.chars.map(letter => Value.category("{letter}"))
+    List.filled(3, letters + [Value.category(if word.starts_with("xp") { "both" } else { word })])
+  })
+
+  expect kept(rows).filter(line => line.starts_with(`when d is "both"`))
+    == [`when d is "both": a is "x"`, `when d is "both": b is "p"`]
 }
 
 // The category that a finding puts all of its samples in, if it does.

@@ -1,4 +1,4 @@
-import miner { Finding, Rule }
+import miner { Finding, MixedField, Rule }
 
 import ./rows { linear, when }
 
@@ -30,4 +30,13 @@ test "rules that only a person would write can be shown too" {
 test "a finding shows its condition and its support" {
   expect "{Finding { rule: :range("tax", 0, 5), support: 12 }}" == "0 <= tax <= 5 (12 samples)"
   expect "{when("kind", "gift", :range("tax", 0, 0))}" == `when kind is "gift": tax = 0 (1 sample)`
+}
+
+test "a condition's category is quoted too" {
+  expect "{when("kind", "a\"\n", :range("tax", 0, 0))}"
+    == `when kind is "a\"\n": tax = 0 (1 sample)`
+}
+
+test "a mixed field is named" {
+  expect "{MixedField { field: "zip" }}" == "the field zip has both integers and categories"
 }
