@@ -1,4 +1,4 @@
-import miner { Condition, Finding, Options, Value }
+import miner { Condition, Finding, Options, Rule, Value }
 
 import ./rows { Row, labeled, mine_rows, row_of, statements }
 import ./tables { trial_for }
@@ -189,5 +189,31 @@ test "no rule is kept both for a category and for one that it's found to lie wit
 
       expect names_a_twin or not own_rules.has(finding.rule)
     }
+  }
+}
+
+// The fields that a chain of orderings leads up to, each with whether it has a strict link.
+fn fields_above(start: Str, rules: [Rule]) -> Set<(Text, Bool)> {
+  var reached = Set<(Text, Bool)>.of([(start, false)])
+  for _ in rules {
+    for rule in rules {
+      :ordering(left, right, is_strict) = rule else continue
+      if reached.has((left, false)) { reached.add((right, is_strict)) }
+      if reached.has((left, true)) { reached.add((right, true)) }
+    }
+  }
+
+  reached
+}
+
+test "no ordering is kept that follows from a chain of earlier ones" (seed: u32) {
+  trial = trial_for(seed)
+  found = mine_rows(trial.rows, trial.options).findings
+  for at, finding in found {
+    :ordering(left, right, is_strict) = finding.rule else continue
+    earlier =
+      found[..at].filter(other => other.condition is none or other.condition == finding.condition)
+    above = fields_above(left, earlier.map(other => other.rule))
+    expect not above.has((right, true)) and (is_strict or not above.has((right, false)))
   }
 }
