@@ -91,25 +91,17 @@ pub fn mine<Record, E>(
   claim terminates
 
   values = Table.read(samples, fields, accessor)
-  groups = values.groups(options.min_support)
-  var budget = Budget(options.max_candidates)
-  proposed = search.propose(values, groups, options, edit budget)
-  found = if options.keep_redundant { proposed } else { without_redundant(proposed) }
-
-  // The search isn't proved, so nothing that it proposes is returned without being tried.
-  if not found.all(finding => values.confirms(groups, finding)) {
-    panic("the miner proposed a finding that its samples don't bear out")
-  }
+  report = report_on(values, options)
 
   // What's true of the table is true of the samples, since it holds the accessor's answers.
-  prove every finding in found { values.bears_out(finding) }
+  prove every finding in report.findings { values.bears_out(finding) }
   prove every field, _ in values.columns {
     every row, sample in samples {
       accessor(sample, field) returns value and value == values.cell(row, field)
     }
   }
 
-  prove every finding in found {
+  prove every finding in report.findings {
     every row, sample in samples { finding.is_passed_by(field => accessor(sample, field)) }
   } by {
     prove values.bears_out(finding)
@@ -130,6 +122,42 @@ pub fn mine<Record, E>(
         term => term.coefficient.value() * accessor(sample, term.field).number(),
       )
     }
+  }
+
+  report
+}
+
+// The part of `mine` that doesn't need the accessor, with the same claims in terms of the table.
+// Keeping it apart means that it's proved once, and not again for each record type.
+fn report_on(values: Table, options: Options) -> Report {
+  claim every finding in result.findings {
+    values.bears_out(finding) and finding.support >= options.min_support
+  }
+
+  claim search.propose.calls.size == 1
+  claim every search.propose(_, _, _, _) returned proposed {
+    every record: AnyRecord {
+      if record.passes(result.findings) { record.passes(proposed) }
+    }
+  }
+
+  claim every search.propose(_, _, _, _) returned proposed {
+    not options.keep_redundant or result.findings == proposed
+  }
+
+  claim every finding in result.findings { finding.rule.has_sorted_categories() }
+  claim result.candidates_tried <= options.max_candidates
+  claim result.is_complete or result.candidates_tried == options.max_candidates
+  claim terminates
+
+  groups = values.groups(options.min_support)
+  var budget = Budget(options.max_candidates)
+  proposed = search.propose(values, groups, options, edit budget)
+  found = if options.keep_redundant { proposed } else { without_redundant(proposed) }
+
+  // What the search works out isn't all proved, so nothing is returned without being tried.
+  if not found.all(finding => values.confirms(groups, finding)) {
+    panic("the miner proposed a finding that its samples don't bear out")
   }
 
   Report { findings: found, candidates_tried: budget.spent, is_complete: not budget.has_refused }

@@ -18,7 +18,7 @@ pub fn checking_never_crashes(findings: [Finding], record: Record) -> List<Findi
 // recursion is in big's arithmetic.
 pub fn mining_never_crashes(samples: [Record], fields: [Str], options: Options) -> Report
     fails MixedField {
-  claim never panics except [miner.mine, exact_quotient, "deep recursion"]
+  claim never panics except [miner.report_on, exact_quotient, "deep recursion"]
 
   miner.mine(samples, fields, field_of, options)
 }

@@ -92,11 +92,7 @@ fn null_vector(take rows: List<List<Integer>>) -> List<Integer>? {
     if matrix[step][0].is_zero() { return none }
 
     for row in step + 1..=last {
-      invariant is_triangle(matrix) and has_pivots(matrix, step + 1)
-
       for column in row..=last {
-        invariant is_triangle(matrix) and has_pivots(matrix, step + 1)
-
         scaled = matrix[row][column - row].mul(matrix[step][0])
         crossed = matrix[step][row - step].mul(matrix[step][column - step])
         matrix[row][column - row] = exact_quotient(scaled.sub(crossed), previous_pivot)

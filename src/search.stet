@@ -103,7 +103,6 @@ fn search_field_sets(numbers: [Series], options: Options, edit budget: Budget) -
 
   // Pairs are always tried, for their orderings.
   for size in 2..min(max(options.max_linear_fields, 2), numbers.size) + 1 {
-    invariant SetSearch.try_set.calls.size == budget.spent - old budget.spent
     invariant every set: List<Size> {
       if not budget.has_refused and subsets.is_subset(set, numbers.size) and 2 <= set.size < size {
         was_tried(set)
@@ -150,6 +149,7 @@ fn SetSearch.try_every_set(edit self, numbers: [Series], size: Size, edit budget
 
   var chosen = subsets.first(size)
   loop {
+    // `chosen` is always a set of the right size, and those that come before it have been tried.
     invariant chosen.size == size and subsets.is_subset(chosen, numbers.size)
     invariant SetSearch.try_set.calls.size == budget.spent - old budget.spent
     invariant every set: List<Size> {

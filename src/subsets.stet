@@ -20,13 +20,6 @@ pub spec fn comes_before(a: [Size], b: [Size]) -> Bool {
 pub proof fn one_comes_first(a: [Size], b: [Size]) {
   require a.size == b.size
   claim a == b or comes_before(a, b) or comes_before(b, a)
-
-  if range_list(0, a.size).find_last_where(i => a[i] != b[i]) is some(at) {
-    prove every j in at + 1..a.size { a[j] == b[j] }
-    prove a[at] != b[at]
-  } else {
-    prove every j in 0..a.size { a[j] == b[j] }
-  }
 }
 
 pub proof fn positions_rise(chosen: [Size]) {
@@ -39,8 +32,6 @@ pub fn first(size: Size) -> List<Size> {
   claim result.size == size and every i, at in result { at == i }
   claim every other: List<Size> {
     if is_rising(other) { not comes_before(other, result) }
-  } by {
-    positions_rise(other)
   }
 
   List.filled_by(size, i => Size(i))
