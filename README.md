@@ -66,27 +66,37 @@ An accessor may fail, and its failure is passed on to you. A `Finding` has a `su
 A candidate is one set of fields in one group of samples. The search takes all of the samples first, and then each category from the largest down. In each it tries single fields, then pairs, then larger sets. bench/main.stet times it: a million samples of 12 fields take about 2 seconds. A million candidates take 1 or 2, or up to 20 if nearly all of the fields are related.
 
 ## What's dropped as redundant
+A finding is only dropped if it follows from those that come before it in the report. These are looked for:
 - An ordering that follows from a chain of others, or from ranges that don't overlap.
 - A linear relation that's a combination of other relations and constant fields.
-- A range or an ordering that follows from ranges and relations, as `net <= total` does from `total = net + tax` and `0 <= tax`.
-- A conditional rule that follows in those ways with the help of the unconditional ones, or those of a category that contains its own.
+- The simpler cases of a range or an ordering that follows from ranges and relations, as `net <= total` does from `total = net + tax` and `0 <= tax`.
+- A conditional rule that follows in those ways with the help of the unconditional ones, or those of a category that's found to contain its own. So `when city is "Paris": currency is "EUR"` is dropped, given that Paris is in "FR" and "FR" has "EUR".
 
-Subtler redundancy may remain.
+Subtler redundancy may remain, and which does can depend on the order of the fields. The range of a total that's named before its parts is kept, even if theirs imply it.
 
 ## What's proved, and what isn't
-The proofs are checked with an Int standing for your record type, and for any accessor that has no side effects.
+The proofs are checked with an Int standing for your record type, and for any accessor that has no side effects. They take the claims of Stet's own libraries as given.
 
 **Proved**
-- A record that passes the findings that pruning keeps also passes all that it dropped, whatever values the record holds.
-- `check` gives the verdict that exact arithmetic does, however large the numbers are.
+- A record that passes the findings that `mine` returns also passes all that the search proposed, whatever values the record holds. With `keep_redundant`, you get just what was proposed.
+- `check` gives the verdict that exact arithmetic does, however large the numbers are. `violations` returns every broken finding and no other, in order. Both are for a record whose accessor can read each field that the findings name.
+- Each list of categories in a report is sorted.
 - `candidates_tried` is never above the cap, and a report is only incomplete if it reached the cap.
+- Given a group's integer fields, the search tries every pair and every larger set up to `max_linear_fields`, unless the cap stops it, and counts each set that it tries. What it finds in a set of fields is only tested.
+- No index is out of range and no sum overflows. `mine` and `violations` end, if your accessor does.
+- With an accessor that doesn't panic, `check` and `violations` never do, and `mine` can only panic at the two checks below. That leaves out running out of memory, or of stack in the `big` library's arithmetic.
 
 **Checked on every call**
-- Every sample passes every finding, and a finding's support is the number of samples that meet its condition, which is at least your threshold. It's proved that `mine` can't return anything else. The search itself isn't proved, so a bug in it would be a panic.
+
+These are the 2 calls of `panic` that `stet add` reports. Only a bug in the miner could reach one, and that none does is only tested, with integers up to the ends of their range.
+- Every sample passes every finding, and a finding's support is the number of samples that meet its condition, which is at least your threshold. It's proved that `mine` can't return anything else, but not that the search only proposes such findings.
+- Each division in solving for a relation, or in using one, leaves no remainder.
 
 **Only tested**
-- The order of the samples makes no difference.
-- The search finds every rule that it should. In a small world, the findings flag just the records that a plain model does.
-- The search counts each candidate that it tries, and says so when it stops early.
+- The order of the samples makes no difference to the report as a whole.
+- The search finds every rule that it should, with `keep_redundant` or without. On generated tables of up to ten fields, it proposes just what a plain model does, and in a small world, the findings flag just the records that a model does. Examples go up to 200,000 samples, 100 fields, 30,000 categories and a relation among 12 fields.
+- `candidates_tried` is the right total, and a report says so when the search stopped early.
 - The kinds of redundancy above really are dropped.
-- `violations`, which is a filter on `check`, and the wording and JSON of findings.
+- The wording and JSON of findings.
+
+Adding the package to a project proves its indexes and sums again, which can take a minute. slow/importer.sh tests that, and the gate doesn't run it.
