@@ -84,7 +84,7 @@ The proofs are checked with an Int standing for your record type, and for any ac
 - `candidates_tried` is never above the cap, and a report is only incomplete if it reached the cap.
 - Given a group's integer fields, the search tries every pair and every larger set up to `max_linear_fields`, unless the cap stops it, and counts each set that it tries. What it finds in a set of fields is only tested.
 - No index is out of range and no sum overflows. `mine` and `violations` end, if your accessor does.
-- With an accessor that doesn't panic, `check` and `violations` never do, and `mine` can only panic at the two checks below. That leaves out running out of memory, or of stack in the `big` library's arithmetic.
+- `check` and `violations` never panic, and `mine` can only do so at the two checks below. That's proved for records that are Maps of any values, so it leaves out your own accessor, as well as running out of memory, or of stack in the `big` library's arithmetic.
 
 **Checked on every call**
 
