@@ -112,12 +112,6 @@ fn search_field_sets(numbers: [Series], options: Options, edit budget: Budget) -
     search.try_every_set(numbers, size, edit budget)
   }
 
-  prove every set: List<Size> {
-    if subsets.is_subset(set, numbers.size) { set.size <= numbers.size }
-  } by {
-    subsets.positions_rise(set)
-  }
-
   // If a < b < c, this puts a < c after the two orderings that imply it.
   search.orderings.sort_by(ordering => ordering.total_gap)
   take search.relations + search.orderings.map(ordering => ordering.rule)

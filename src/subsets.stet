@@ -22,7 +22,7 @@ pub proof fn one_comes_first(a: [Size], b: [Size]) {
   claim a == b or comes_before(a, b) or comes_before(b, a)
 }
 
-pub proof fn positions_rise(chosen: [Size]) {
+proof fn positions_rise(chosen: [Size]) {
   claim if is_rising(chosen) {
     every i in 0..chosen.size { chosen[i] >= i }
   }
@@ -54,6 +54,8 @@ pub fn advance(edit chosen: [Size], count: Size) -> Bool {
 
   for i in 0..chosen.size {
     invariant chosen == old chosen
+
+    // The earlier positions have no room to move up, which is why no subset is skipped.
     invariant every j in 0..i {
       chosen[j] + 1 == if j + 1 < chosen.size { chosen[j + 1] } else { count }
     }
