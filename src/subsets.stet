@@ -53,8 +53,6 @@ pub fn advance(edit chosen: [Size], count: Size) -> Bool {
   }
 
   for i in 0..chosen.size {
-    invariant chosen == old chosen
-
     // The earlier positions have no room to move up, which is why no subset is skipped.
     invariant every j in 0..i {
       chosen[j] + 1 == if j + 1 < chosen.size { chosen[j + 1] } else { count }
