@@ -1,6 +1,6 @@
 import miner { Finding, MixedField, Rule }
 
-import ./rows { linear, when }
+import ./rows { linear, row_of, statements, when }
 
 test "ranges and orderings read as comparisons" {
   expect "{Rule.range("age", -1, 9)}" == "-1 <= age <= 9"
@@ -39,4 +39,21 @@ test "a condition's category is quoted too" {
 
 test "a mixed field is named" {
   expect "{MixedField { field: "zip" }}" == "the field zip has both integers and categories"
+}
+
+// What's found in a table of ten rows with two columns, where the second is the first plus one.
+fn findings_with_headers(first: Str, second: Str) -> List<Text> {
+  rows = List.filled_by(10, n => row_of([n, n + 1]))
+  statements(miner.mine(rows, [first, second], (row, field) => row[Int(field == second)]))
+}
+
+test "a column with a blank header isn't left out of a relation" {
+  expect findings_with_headers("", "id") == [`id = "" + 1`, `0 <= "" <= 9`]
+  expect findings_with_headers("id", "") == [`"" = id + 1`, "0 <= id <= 9"]
+}
+
+test "a header can't be taken for a number or a sum" {
+  expect findings_with_headers("2019", "2020") == [`"2020" = "2019" + 1`, `0 <= "2019" <= 9`]
+  expect findings_with_headers("net - tax", "due")
+    == [`due = "net - tax" + 1`, `0 <= "net - tax" <= 9`]
 }
