@@ -18,6 +18,7 @@ The spec leaves these open. Each says what the package does today.
 - A value of the wrong kind in a new record breaks each rule that names its field. In a condition's field, it just doesn't meet the condition.
 - A condition is one field holding one category. An integer is never a condition, so the accessor has to return a code or a flag as a category.
 - Categories are compared byte for byte.
+- In a finding's text, a category is always quoted. So is a field, unless its name starts with a letter or `_` and has only those, digits and dots. Inside quotes, a character that could break the line or reverse its direction is escaped, as JSON would write it.
 - `mine` asks the accessor once for each sample and field, and a field that's named twice counts once.
 - Of several mixed fields, the first that was named is reported.
 - The order of the fields matters. A relation is solved for its last field, earlier fields are searched first, and of two findings that say the same thing, the one about earlier fields is kept.

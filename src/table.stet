@@ -1,6 +1,7 @@
 // The samples' values, read once and kept by column. A row is a sample's position.
 
 import ./findings { Condition, Finding, Rule, Value, applies }
+import ./wording { name_text }
 
 pub type Column = integers(List<Int>) | categories(List<Text>)
 
@@ -12,7 +13,9 @@ pub type Table { pub readonly size: Size, pub readonly columns: Map<Text, Column
 pub data MixedField { field: Text }
 
 pub MixedField is Shown {
-  fn text(self) -> Text { "the field {@field} has both integers and categories" }
+  fn text(self) -> Text {
+    "the field {name_text(@field)} has both integers and categories"
+  }
 }
 
 // This goes a field at a time, so which MixedField is reported doesn't depend on the samples'

@@ -57,3 +57,8 @@ test "a header can't be taken for a number or a sum" {
   expect findings_with_headers("net - tax", "due")
     == [`due = "net - tax" + 1`, `0 <= "net - tax" <= 9`]
 }
+
+test "a name that's a plain word isn't quoted" {
+  name = each("x", "_id", "line_2", "address.zip", "größe", "金額")
+  expect "{Rule.range(name, 4, 4)}" == "{name} = 4"
+}
