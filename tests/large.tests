@@ -53,3 +53,15 @@ test "each of 30,000 categories has its own findings" {
   expect report.findings.size == 2 + 30_000
   expect statements(report).last() == `when pair is "9999": 19998 <= row <= 19999`
 }
+
+test "a country's long list of customers isn't read again for each of them" {
+  report = miner.mine(
+    row_numbers(60_000),
+    ["country", "customer"],
+    (row, field) => Value.category(if field == "country" { "{row / 2 % 2}" } else { "{row / 2}" }),
+    Options { min_support: 2, max_categories: 30_000 },
+  )
+
+  expect report.findings.size == 2 + 2 + 30_000
+  expect statements(report).last() == `when customer is "9999": country is "1"`
+}
