@@ -72,7 +72,7 @@ A finding is only dropped if it follows from those that come before it in the re
 - The simpler cases of a range or an ordering that follows from ranges and relations, as `net <= total` does from `total = net + tax` and `0 <= tax`.
 - A conditional rule that follows in those ways with the help of the unconditional ones, or those of a category that's found to contain its own. So `when city is "Paris": currency is "EUR"` is dropped, given that Paris is in "FR" and "FR" has "EUR".
 
-Subtler redundancy may remain, and which does can depend on the order of the fields. The range of a total that's named before its parts is kept, even if theirs imply it.
+Subtler redundancy may remain, and which does can depend on the order of the fields. The range of a total that's named before its parts is kept, even if theirs imply it. So is a list of categories that only follows from others that are each over 64 times as long.
 
 ## What's proved, and what isn't
 The proofs are checked with an Int standing for your record type, and for any accessor that has no side effects. They take the claims of Stet's own libraries as given.

@@ -8,9 +8,13 @@ import ./forms { Form }
 
 data Bounds { low: Int, high: Int }
 
+// A long list of categories may hold for thousands of groups. So it's shared, and what's done for
+// one group never goes through all of it.
+pub type Categories = Frozen<Set<Text>>
+
 pub type Facts {
-  // Facts are copied for each category, so a long list of categories has to be shared.
-  categories: Map<Text, Frozen<Set<Text>>> = Map(),
+  // The field's category is in each of these lists.
+  categories: Map<Text, List<Categories>> = Map(),
   // A field that's here is known to be an integer.
   bounds: Map<Text, Bounds> = Map(),
   // For each field, the fields that are at least as large, and whether they're strictly larger.
@@ -25,10 +29,14 @@ pub spec fn Facts.describe(self, record: AnyRecord) -> Bool {
     and @equations.describe(record)
 }
 
-spec fn are_allowed(categories: Map<Text, Frozen<Set<Text>>>, record: AnyRecord) -> Bool {
-  every field, allowed in categories {
-    record.value(field) is :category(name) and allowed.has(name)
+spec fn are_allowed(categories: Map<Text, List<Categories>>, record: AnyRecord) -> Bool {
+  every field, lists in categories {
+    every allowed in lists { is_listed(record, field, allowed) }
   }
+}
+
+pub spec fn is_listed(record: AnyRecord, field: Str, allowed: Set<Text>) -> Bool {
+  record.value(field) is :category(name) and allowed.has(name)
 }
 
 spec fn are_within(bounds: Map<Text, Bounds>, record: AnyRecord) -> Bool {
@@ -61,15 +69,7 @@ pub fn Facts.assume(edit self, rule: Rule) {
   }
 
   match rule {
-    :one_of(field, allowed) => {
-      narrowed = if @categories.get(field) is some(known) {
-        allowed.filter(name => known.has(name))
-      } else {
-        allowed
-      }
-
-      @categories[field] = Frozen.of(narrowed)
-    }
+    :one_of(field, allowed) => @assume_listed(field, Frozen.of(allowed))
     :range(field, low, high) => {
       @narrow(field, low, high)
       if low == high { @equations.add(Form.of_field(1, field, -i128(low))) }
@@ -92,6 +92,14 @@ pub fn Facts.assume(edit self, rule: Rule) {
   }
 }
 
+pub fn Facts.assume_listed(edit self, field: Str, allowed: Categories) {
+  claim every record: AnyRecord {
+    if (old self).describe(record) and is_listed(record, field, allowed) { @describe(record) }
+  }
+
+  @categories.get_or_insert(field, []).push(allowed)
+}
+
 fn Facts.narrow(edit self, field: Str, low: Int, high: Int) {
   claim every record: AnyRecord {
     if (old self).describe(record)
@@ -112,7 +120,7 @@ pub fn Facts.imply(self, rule: Rule) -> Bool {
   }
 
   match rule {
-    :one_of(field, allowed) => @categories.get(field) is some(known) and allowed.has_all(known)
+    :one_of(field, allowed) => @leave_only(field, allowed)
     // Between integers, a <= b is the same as b - a + 1 > 0.
     :range(field, low, high) => @bounds.has(field)
       and @make_positive(Form.of_field(1, field, 1 - i128(low)))
@@ -124,6 +132,21 @@ pub fn Facts.imply(self, rule: Rule) -> Bool {
     :linear(terms, constant) => terms.all(term => @bounds.has(term.field))
       and @equations.cancel(Form.of_equation(terms, constant))
   }
+}
+
+// Several lists may have little in common though each is long, but it takes too long to find out.
+const max_list_ratio = 64
+
+// Whether each category that's in all of the field's lists is allowed.
+fn Facts.leave_only(self, field: Str, allowed: Set<Text>) -> Bool {
+  claim every record: AnyRecord {
+    if result and @describe(record) { is_listed(record, field, allowed) }
+  }
+
+  lists = @categories.get(field) else return false
+  shortest = lists.min_by(list => list.size) else return false
+  shortest.size <= max_list_ratio * allowed.size
+    and shortest.all(name => allowed.has(name) or lists.any(list => not list.has(name)))
 }
 
 // Looks for a chain of one or two orderings. That's enough for longer chains too, as long as short

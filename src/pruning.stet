@@ -2,7 +2,7 @@
 
 import ./any_record { AnyRecord }
 import ./divisors { exact_quotient }
-import ./facts { Facts }
+import ./facts { Categories, Facts, is_listed }
 import ./findings { Condition, Finding, Rule }
 
 // A finding is only dropped for the sake of earlier ones, so no two can each excuse the other. The
@@ -38,16 +38,22 @@ type Pruner {
   condition: Condition? = none,
   local: Facts = Facts(),
   general: Facts = Facts(),
-  kept_rules: Map<Condition, List<Rule>> = Map(),
+  kept: Map<Condition, KeptRules> = Map(),
+}
+
+// One category's rules, ready to be assumed for each category within it.
+type KeptRules { lists: List<(Text, Categories)> = [], others: List<Rule> = [] }
+
+spec fn KeptRules.describe(self, record: AnyRecord) -> Bool {
+  (every list in @lists { is_listed(record, list.0, list.1) })
+    and every rule in @others { record.obeys(rule) }
 }
 
 spec fn Pruner.describes(self, record: AnyRecord) -> Bool {
   @general.describe(record)
     and (not record.meets(@condition) or @local.describe(record))
-    and every condition, rules in @kept_rules {
-      if record.meets(condition) {
-        every rule in rules { record.obeys(rule) }
-      }
+    and every condition, rules in @kept {
+      if record.meets(condition) { rules.describe(record) }
     }
 }
 
@@ -69,7 +75,12 @@ fn Pruner.remember(edit self, rule: Rule) {
     }
   }
 
-  if @condition is some(condition) { @kept_rules.get_or_insert(condition, []).push(rule) }
+  condition = @condition else return
+  edit rules = @kept.get_or_insert(condition, KeptRules {})
+  match rule {
+    :one_of(field, allowed) => rules.lists.push((field, Frozen.of(allowed)))
+    else => rules.others.push(rule)
+  }
 }
 
 // If the rule leaves a field just one category, then that category's own rules hold here too.
@@ -81,8 +92,9 @@ fn Pruner.assume(edit self, rule: Rule) {
   }
 
   @local.assume(rule)
-  if only_category(rule) is some(implied) and @kept_rules.get(implied) is some(rules) {
-    for inherited in rules { @local.assume(inherited) }
+  if only_category(rule) is some(implied) and @kept.get(implied) is some(rules) {
+    for (field, allowed) in rules.lists { @local.assume_listed(field, allowed) }
+    for inherited in rules.others { @local.assume(inherited) }
   }
 }
 

@@ -217,3 +217,24 @@ test "no ordering is kept that follows from a chain of earlier ones" (seed: u32)
     expect not above.has((right, true)) and (is_strict or not above.has((right, false)))
   }
 }
+
+test "two lists are only combined if one is at most 64 times as long as what they leave" {
+  (length, is_dropped) = each((128, true), (129, false))
+
+  // The lists for "x" and for "p" have just the first two ids in common.
+  var rows = List<Row>()
+  for id in 0..2 * length - 2 {
+    labels = if id < 2 {
+      ["x", "p", "both"]
+    } else if id < length {
+      ["x", "q", "rest"]
+    } else {
+      ["y", "p", "rest"]
+    }
+
+    rows.push(labels.map(label => Value.category(label)) + [Value.category("{id}")])
+  }
+
+  found = statements(mine_rows(rows, Options { min_support: 2, max_categories: 1000 }))
+  expect found.has(`when c is "both": d is one of "0", "1"`) != is_dropped
+}
