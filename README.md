@@ -7,7 +7,7 @@ What seems always to be true of these records? Give `mine` some samples, their f
     issued < due (60 samples)
     when kind is "export": tax = 0 (20 samples)
 
-Findings are plain data that you can run against new records, or save with `json.encode`. **They're guesses about anything that you didn't sample.** A range, above all, is only as wide as the samples.
+Findings are plain data that you can run against new records, or save with `json.encode`. **They're guesses about anything that you didn't sample.** A range, above all, is only as wide as the samples. Leave out a field that's an id: where a category has few samples, their ids are listed, and every new record in it is flagged.
 
 ## Using it
 Add this folder to your project with `stet add DIR local/miner`. This program learns how a function behaves, and then checks a wrong answer:
@@ -57,13 +57,13 @@ An accessor may fail, and its failure is passed on to you. A `Finding` has a `su
 
 | Option | Default | What it does |
 |-|-|-|
-| `min_support` | 10 | Withholds a finding unless this many samples meet its condition. With fewer samples than this, nothing is found. |
+| `min_support` | 10 | Withholds a finding unless this many samples meet its condition. With fewer samples than this, nothing is found. It has to be at least 1. |
 | `max_candidates` | 1,000,000 | Stops the search, and makes `is_complete` false if there was more to try. |
 | `max_linear_fields` | 3 | The most fields in one linear relation. |
 | `max_categories` | 16 | The most categories that one finding lists. A field with more can still be a condition. |
 | `keep_redundant` | false | Also returns what follows from other findings. Set it if you'll discard some by hand. |
 
-A candidate is one set of fields in one group of samples. The search takes all of the samples first, and then each category from the largest down. In each it tries single fields, then pairs, then larger sets. bench/main.stet times it: a million samples of 12 fields take about 2 seconds. A million candidates take 1 or 2, or up to 20 if nearly all of the fields are related.
+A candidate is one set of fields in one group of samples. The search takes all of the samples first, and then each category from the largest down. In each it tries single fields, then pairs, then larger sets. bench/main.stet times it: a million samples of 12 fields take about 2 seconds. With up to 1,000 samples, a million candidates take a few seconds, or 20 if nearly all of the fields are related. The cap counts candidates and not time: single fields, pairs and findings each take a pass over their samples, and a million sets of about ten fields take most of a minute.
 
 ## What's dropped as redundant
 A finding is only dropped if it follows from those that come before it in the report. These are looked for:
@@ -95,8 +95,9 @@ These are the 2 calls of `panic` that `stet add` reports. Only a bug in the mine
 **Only tested**
 - The order of the samples makes no difference to the report as a whole.
 - The search finds every rule that it should, with `keep_redundant` or without. On generated tables of up to ten fields, it proposes just what a plain model does, and in a small world, the findings flag just the records that a model does. Examples go up to 200,000 samples, 100 fields, 30,000 categories and a relation among 12 fields.
+- `mine` reads every field that you name, and fails only for a mixed field or with your accessor's failure.
 - `candidates_tried` is the right total, and a report says so when the search stopped early.
 - The kinds of redundancy above really are dropped.
-- The wording and JSON of findings.
+- The wording and JSON of findings, and the time that mining takes.
 
 Adding the package to a project proves its indexes and sums again, which can take a minute. slow/importer.sh tests that, and the gate doesn't run it.
