@@ -218,6 +218,13 @@ fn categories_of(field: Str, values: [Text], rows: [Size], options: Options) -> 
       }
   }
 
+  // There's a list just when it's short enough, and has either one category or a repeat.
+  spec count = Set.of(rows.map(row => values[row])).size
+
+  claim (result is not none)
+    == (count <= options.max_categories
+      and (count < 2 or not rows.all_distinct(row => values[row])))
+
   var seen = Set<Text>()
   for row in rows {
     seen.add(values[row])

@@ -38,10 +38,16 @@ fn constant_weights(group: [Sample]) -> Set<Vector> {
     .filter(weights => group.all(sample => sample.weighed(weights) == group[0].weighed(weights)))
 }
 
-// Whether a record obeys every range, ordering and relation that all of the group does.
-fn fits(record: Sample, group: [Sample]) -> Bool {
-  if not group.any(sample => sample.first == record.first) { return false }
-  if not group.any(sample => sample.second == record.second) { return false }
+// Several labels that were each seen once say nothing about the next.
+fn is_expected(label: Label, seen: [Label], copies: Int) -> Bool {
+  seen.has(label)
+    or (seen.size >= 2 and seen.all(one => copies * seen.count(other => other == one) == 1))
+}
+
+// Whether a record obeys every list, range, ordering and relation that all of the group does.
+fn fits(record: Sample, group: [Sample], copies: Int) -> Bool {
+  if not is_expected(record.first, group.map(sample => sample.first), copies) { return false }
+  if not is_expected(record.second, group.map(sample => sample.second), copies) { return false }
 
   for i, n in record.numbers {
     if group.all(sample => sample.numbers[i] < n) { return false }
@@ -56,14 +62,14 @@ fn fits(record: Sample, group: [Sample]) -> Bool {
   constant_weights(group).all(weights => record.weighed(weights) == group[0].weighed(weights))
 }
 
-fn is_usual(record: Sample, samples: [Sample], min_support: Int) -> Bool {
+fn is_usual(record: Sample, samples: [Sample], min_support: Int, copies: Int) -> Bool {
   groups = [
     copy samples,
     samples.filter(sample => sample.first == record.first),
     samples.filter(sample => sample.second == record.second),
   ]
 
-  groups.all(group => group.size < min_support or fits(record, group))
+  groups.all(group => group.size < min_support or fits(record, group, copies))
 }
 
 fn every_record() -> List<Sample> {
@@ -79,7 +85,7 @@ fn every_record() -> List<Sample> {
   records
 }
 
-// Repeating each sample raises the support, and leaves the model's answer as it was.
+// Repeating each sample raises the support, and gives every list a repeat.
 test "the findings flag just the records that break a rule of the samples" (
   samples: Samples,
   min_support: Threshold,
@@ -91,6 +97,6 @@ test "the findings flag just the records that break a rule of the samples" (
   for record in every_record() {
     row = record.row()
     passes = findings.all(finding => finding.check(row, cell) != :broken)
-    expect passes == is_usual(record, samples, min_support)
+    expect passes == is_usual(record, samples, min_support, copies)
   }
 }

@@ -46,7 +46,11 @@ fn groups_of(rows: [Row], min_support: Int) -> List<Group> {
 fn Group.simple_rules(self, max_categories: Int) -> List<Rule> {
   var rules = List<Rule>()
   for field in @category_fields() {
-    if @categories(field).size <= max_categories { rules.push(:one_of(field, @categories(field))) }
+    listed = @categories(field)
+    has_repeat = listed.any(name => @rows.count(row => cell(row, field) == :category(name)) >= 2)
+    if listed.size <= max_categories and (listed.size == 1 or has_repeat) {
+      rules.push(:one_of(field, listed))
+    }
   }
 
   for left in @integer_fields() {

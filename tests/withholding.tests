@@ -2,7 +2,8 @@
 
 import miner { Options, Report, Value }
 
-import ./rows { Row, labeled }
+import ./rows { Row, labeled, mine_rows }
+import ./tables { trial_for }
 
 // Rows whose fields have names of their own.
 data Sheet { fields: List<Text>, rows: List<Row> }
@@ -63,4 +64,17 @@ test "one category needs no repeat, but two do" {
   expect sheet.lines(options) == [`kind is "sale" (1 sample)`]
   sheet.rows.push(labeled("gift", []))
   expect sheet.lines(options) == []
+}
+
+// A group of one sample is left out, since its id is a finding of just one category.
+test "a field of ids changes no findings, whatever the table" (seed: u32) {
+  trial = trial_for(seed)
+  options = Options {
+    ..trial.options,
+    min_support: max(trial.options.min_support, 2),
+    keep_redundant: each(false, true),
+  }
+
+  with_ids = List.filled_by(trial.rows.size, at => trial.rows[at] + labeled("N{at}", []))
+  expect mine_rows(with_ids, options).findings == mine_rows(trial.rows, options).findings
 }
