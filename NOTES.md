@@ -5,16 +5,16 @@ The spec leaves these open. Each says what the package does today.
 - **Should a search that reaches its cap fail?** It doesn't. It returns what it has found, and the report says that it's incomplete.
 - **May one field hold both integers and categories, or be missing?** No. Mining refuses a mixed field by name, where the alternative is to leave it out silently.
 - **Does a repeated sample add support?** Yes. Support counts samples, and not different samples, so a linear relation can rest on a few points that were each seen often.
-- **Should a field of ids be listed within a small category?** It is. `max_categories` applies to each group, so by default a kind of invoice with 10 to 16 samples gets a list of their invoice numbers, which flags every new one of that kind. The alternative is to withhold a list in which no category repeats.
 - **Should a saved finding with an unknown key be refused?** It isn't. So if `condition` is misspelled in a file that's edited by hand, the rule applies to every record.
 
 ## Rules that must always hold
 1. A record that I gave as a sample is never flagged by the findings that I got back.
 2. Shuffling my samples changes nothing in the report.
-3. Dropping a redundant finding loses me nothing: a record that passes the findings kept would have passed the dropped ones too.
+3. Dropping a redundant finding loses me nothing: a record that passes the findings kept would have passed the dropped ones too. Nothing is dropped for the sake of a finding that's withheld.
 4. A finding's support is the number of my samples that meet its condition, and it's never below my threshold.
 5. The search never tries more candidates than I allow, and tells me if it stopped early.
 6. Huge integers never cause a crash, a false finding or a wrong verdict.
+7. I never get a list of two or more categories unless one of them occurs twice among the samples that meet its condition.
 
 ## Other rules that a user would notice
 - A value of the wrong kind in a new record breaks each rule that names its field. In a condition's field, it just doesn't meet the condition.

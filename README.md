@@ -7,7 +7,7 @@ What seems always to be true of these records? Give `mine` some samples, their f
     issued < due (60 samples)
     when kind is "export": tax = 0 (20 samples)
 
-Findings are plain data that you can run against new records, or save with `json.encode`. **They're guesses about anything that you didn't sample.** A range, above all, is only as wide as the samples. Leave out a field that's an id: where a category has few samples, their ids are listed, and every new record in it is flagged.
+Findings are plain data that you can run against new records, or save with `json.encode`. **They're guesses about anything that you didn't sample.** A range, above all, is only as wide as the samples.
 
 ## Using it
 Add this folder to your project with `stet add DIR local/miner`. This program learns how a function behaves, and then checks a wrong answer:
@@ -64,6 +64,12 @@ An accessor may fail, and its failure is passed on to you. A `Finding` has a `su
 | `keep_redundant` | false | Also returns what follows from other findings. Set it if you'll discard some by hand. |
 
 A candidate is one set of fields in one group of samples. The search takes all of the samples first, and then each category from the largest down. In each it tries single fields, then pairs, then larger sets. bench/main.stet times it: a million samples of 12 fields take about 2 seconds. With up to 1,000 samples, a million candidates take a few seconds, or 20 if nearly all of the fields are related. The cap counts candidates and not time: single fields, pairs and findings each take a pass over their samples, and a million sets of about ten fields take most of a minute.
+
+## What's withheld as chance
+Any samples would have given some findings, so these are left out, even with `keep_redundant`. Each rule looks at the samples that meet the finding's condition, or all of them if it has none.
+- **A list of two or more categories, if none of them occurs twice,** as with ids. One repeated id brings its list back, which then flags every new id, so it's still best to leave out a field of ids.
+
+A withheld finding needn't follow from those that you get, and nothing is dropped as redundant because of it. Support still counts every sample, repeats included.
 
 ## What's dropped as redundant
 A finding is only dropped if it follows from those that come before it in the report. These are looked for:

@@ -218,18 +218,41 @@ fn categories_of(field: Str, values: [Text], rows: [Size], options: Options) -> 
       }
   }
 
-  // There's a list just when it's short enough, and has either one category or a repeat.
-  spec count = Set.of(rows.map(row => values[row])).size
+  // There's a list just when it's short enough, unless several rows all have different categories.
+  spec are_all_different = rows.size >= 2 and rows.all_distinct(row => values[row])
 
-  claim (result is not none)
-    == (count <= options.max_categories
-      and (count < 2 or not rows.all_distinct(row => values[row])))
+  claim if are_all_different { result is none }
+  claim every names: List<Text> {
+    if names.size <= options.max_categories and every row in rows { names.has(values[row]) } {
+      are_all_different or result is not none
+    }
+  }
 
   var seen = Set<Text>()
-  for row in rows {
+  for done, row in rows {
+    // `seen` grows by one for each row, until a category repeats.
+    invariant every earlier in rows[..done] { seen.has(values[earlier]) }
+    invariant every category in seen {
+      any earlier in rows[..done] { values[earlier] == category }
+    }
+
+    invariant seen.size <= done and seen.size <= options.max_categories
+    invariant (seen.size == done) == rows[..done].all_distinct(earlier => values[earlier])
+
     seen.add(values[row])
-    if seen.size > options.max_categories { return none }
+    if seen.size > options.max_categories {
+      prove every names: List<Text> {
+        if every other in rows { names.has(values[other]) } { seen.size <= names.size }
+      } by {
+        pigeonhole(seen.keys(), category => category, names)
+      }
+
+      return none
+    }
   }
+
+  // If each row has a category of its own, as with ids, the next record probably will too.
+  if seen.size >= 2 and seen.size == rows.size { return none }
 
   // A Set remembers its order, which mustn't be that of the samples.
   :one_of(field, Set.of(seen.keys().sorted()))

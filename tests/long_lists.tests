@@ -23,9 +23,11 @@ test "long lists cost little for each small category within them" {
   attributes = List.filled_by(each(1, 2, 6), attribute => "{attribute}")
   fields = attributes + ["customer", "order"]
 
-  // Each customer has two orders, and a sample is an order's number.
+  // Each customer has two orders, and a sample is an order's number. The first of the two is
+  // repeated, so that no list is withheld.
   report = miner.mine(
-    List.filled_by(2 * customers, order => order),
+    List.filled_by(2 * customers, order => order)
+      + List.filled_by(customers, customer => 2 * customer),
     fields,
     (order, field) => Value.category(match field {
       "order" => order.zero_pad(5)

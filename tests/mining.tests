@@ -17,7 +17,7 @@ test "categories are listed in order, unless there are too many" {
 
 test "a long list of categories is in order too" {
   names = List.filled_by(each(4, 17, 1000), n => n.zero_pad(3))
-  rows = names.reversed().map(name => labeled(name, []))
+  rows = (names.reversed() + [names[0]]).map(name => labeled(name, []))
   expect statements(mine_rows(rows, Options { min_support: 2, max_categories: 1000 }))
     == ["a is one of {names.map(name => "\"{name}\"").join(", ")}"]
 }

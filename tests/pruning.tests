@@ -221,7 +221,8 @@ test "no ordering is kept that follows from a chain of earlier ones" (seed: u32)
 test "two lists are only combined if one is at most 64 times as long as what they leave" {
   (length, is_dropped) = each((128, true), (129, false))
 
-  // The lists for "x" and for "p" have just the first two ids in common.
+  // The lists for "x" and for "p" have just the first two ids in common. The first is repeated
+  // below, so that none of the three lists is withheld.
   var rows = List<Row>()
   for id in 0..2 * length - 2 {
     labels = if id < 2 {
@@ -235,6 +236,6 @@ test "two lists are only combined if one is at most 64 times as long as what the
     rows.push(labels.map(label => Value.category(label)) + [Value.category("{id}")])
   }
 
-  found = statements(mine_rows(rows, Options { min_support: 2, max_categories: 1000 }))
+  found = statements(mine_rows(rows + [rows[0]], Options { min_support: 2, max_categories: 1000 }))
   expect found.has(`when c is "both": d is one of "0", "1"`) != is_dropped
 }
