@@ -2,7 +2,7 @@
 
 import miner { Options, Report, Value }
 
-import ./rows { Row, labeled, mine_rows }
+import ./rows { Row, labeled, mine_rows, row_of }
 import ./tables { trial_for }
 
 // Rows whose fields have names of their own.
@@ -77,4 +77,67 @@ test "a field of ids changes no findings, whatever the table" (seed: u32) {
 
   with_ids = List.filled_by(trial.rows.size, at => trial.rows[at] + labeled("N{at}", []))
   expect mine_rows(with_ids, options).findings == mine_rows(trial.rows, options).findings
+}
+
+// Each of the points, the same number of times.
+fn repeated(points: [List<Int>], copies: Size) -> List<Row> {
+  points.flat_map(point => List.filled(copies, row_of(point)))
+}
+
+test "two points give no line, however often they're seen and whatever other fields hold" {
+  sheet = Sheet {
+    fields: ["a", "b", "n"],
+    rows: List.filled_by(12, n => row_of(if n < 6 { [3, 100, n] } else { [17, 41, n] })),
+  }
+
+  ranges: List<Text> = [
+    "3 <= a <= 17 (12 samples)",
+    "41 <= b <= 100 (12 samples)",
+    "0 <= n <= 11 (12 samples)",
+  ]
+  expect sheet.lines() == ranges
+  expect sheet.mine().candidates_tried == 7
+  expect sheet.lines(Options { keep_redundant: true })
+    == ranges + ["a < b (12 samples)", "n < b (12 samples)"]
+}
+
+test "a third point on the line brings it back" {
+  var sheet = Sheet { fields: ["a", "b"], rows: repeated([[3, 100], [17, 41]], 6) }
+  sheet.rows.insert(each(0, 6, 12), row_of([31, -18]))
+  expect sheet.lines() == ["14*b = 1577 - 59*a (13 samples)", "3 <= a <= 31 (13 samples)"]
+}
+
+test "only a category's own points count, and its withheld line excuses no range" {
+  sheet = Sheet {
+    fields: ["kind", "a", "b"],
+    rows: List.filled(6, labeled("x", [3, 100]))
+      + List.filled(6, labeled("x", [17, 41]))
+      + [labeled("y", [0, 200]), labeled("y", [50, 0])],
+  }
+
+  range_of_b = `when kind is "x": 41 <= b <= 100 (12 samples)`
+  expect sheet.lines().filter(line => line.starts_with("when"))
+    == [`when kind is "x": 3 <= a <= 17 (12 samples)`, range_of_b]
+
+  expect sheet.broken_by(labeled("x", [10, 70])) == []
+  expect sheet.broken_by(labeled("x", [10, 150])) == [range_of_b]
+}
+
+test "three points give no relation among three fields" {
+  rows = repeated([[1, 50, 7], [4, 20, 90], [9, 31, 15]], 4)
+  expect Sheet { fields: ["x", "y", "z"], rows }.lines() == [
+    "1 <= x <= 9 (12 samples)",
+    "20 <= y <= 50 (12 samples)",
+    "7 <= z <= 90 (12 samples)",
+    "x < z (12 samples)",
+  ]
+}
+
+test "a plain sum needs no extra point, whatever its constant" {
+  rows = repeated([[1, 0, 0], [0, 1, 0], [0, 0, 1]], 4)
+  flags = Sheet { fields: ["less", "same", "more"], rows }
+  expect flags.lines().has("more = 1 - less - same (12 samples)")
+
+  dates = Sheet { fields: ["issued", "due"], rows: repeated([[10, 40], [70, 100]], 6) }
+  expect dates.lines().has("due = issued + 30 (12 samples)")
 }
