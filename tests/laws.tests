@@ -5,7 +5,7 @@ import miner { Options }
 import random { Rng }
 
 import ./rows { Row, cell, mine_rows, row_of }
-import ./tables { trial_for }
+import ./tables { repetitive_trial_for, trial_for }
 
 type Label = red | green | blue
 type Few = Int where 0 <= it <= 5
@@ -60,7 +60,7 @@ test "shuffling the samples changes nothing" (samples: Samples, settings: Settin
 }
 
 test "shuffling a larger table changes nothing, wherever the cap stops the search" (seed: u32) {
-  trial = trial_for(seed)
+  trial = if each(false, true) { repetitive_trial_for(seed) } else { trial_for(seed) }
   var rows = copy trial.rows, rng = random.new(seed)
   rng.shuffle(edit rows)
   options = Options {
@@ -100,7 +100,7 @@ fn nearly_a_sample(edit rng: Rng, rows: [Row]) -> Row {
 }
 
 test "dropping what's redundant doesn't change which records are flagged" (seed: u32) {
-  trial = trial_for(seed)
+  trial = if each(false, true) { repetitive_trial_for(seed) } else { trial_for(seed) }
   kept = mine_rows(trial.rows, trial.options).findings
   all = mine_rows(trial.rows, Options { ..trial.options, keep_redundant: true }).findings
   expect kept == all.filter(finding => kept.has(finding))

@@ -38,6 +38,22 @@ fn constant_weights(group: [Sample]) -> Set<Vector> {
     .filter(weights => group.all(sample => sample.weighed(weights) == group[0].weighed(weights)))
 }
 
+fn weighted_axes(weights: Vector) -> List<Int> { [0, 1, 2].filter(axis => weights[axis] != 0) }
+
+// A relation has to need all of its fields, and have weights of one size or more points than
+// fields.
+fn reported_weights(group: [Sample]) -> Set<Vector> {
+  constant = constant_weights(group).filter(weights => weights != [0, 0, 0])
+  related = Set.of(constant.keys().map(weighted_axes))
+  constant.filter(weights => {
+    axes = weighted_axes(weights)
+    points = Set.of(group.map(sample => axes.map(axis => sample.numbers[axis])))
+    is_plain = axes.all(axis => weights[axis].abs() == weights[axes[0]].abs())
+    (is_plain or points.size > axes.size)
+      and not related.any(fewer => fewer.size < axes.size and fewer.all(axis => axes.has(axis)))
+  })
+}
+
 // Several labels that were each seen once say nothing about the next.
 fn is_expected(label: Label, seen: [Label], copies: Int) -> Bool {
   seen.has(label)
@@ -59,7 +75,7 @@ fn fits(record: Sample, group: [Sample], copies: Int) -> Bool {
     }
   }
 
-  constant_weights(group).all(weights => record.weighed(weights) == group[0].weighed(weights))
+  reported_weights(group).all(weights => record.weighed(weights) == group[0].weighed(weights))
 }
 
 fn is_usual(record: Sample, samples: [Sample], min_support: Int, copies: Int) -> Bool {
@@ -85,7 +101,7 @@ fn every_record() -> List<Sample> {
   records
 }
 
-// Repeating each sample raises the support, and gives every list a repeat.
+// Repeating each sample raises the support, and gives every list a repeat, but adds no points.
 test "the findings flag just the records that break a rule of the samples" (
   samples: Samples,
   min_support: Threshold,

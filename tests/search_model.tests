@@ -5,7 +5,7 @@ import big { Integer, Nat }
 import miner { Condition, Options, Rule, Term }
 
 import ./rows { Row, cell, field_name, mine_rows }
-import ./tables { trial_for }
+import ./tables { repetitive_trial_for, trial_for }
 
 data Group { condition: Condition?, rows: List<Row> }
 
@@ -111,6 +111,24 @@ fn Group.related_sets(self, max_fields: Int) -> Set<List<Text>> {
   )
 }
 
+// Whether related fields have too few points, and no way of just adding and subtracting them all
+// gives a constant.
+fn Group.is_chance(self, fields: [Text]) -> Bool {
+  points = Set.of(@rows.map(row => fields.map(field => number(row, field)))).keys()
+  points.size <= fields.size and not subsets_of(fields).any(subtracted => {
+    totals = points.map(point => {
+      List
+        .filled_by(
+          fields.size,
+          at => i128(point[at]) * if subtracted.has(fields[at]) { -1 } else { 1 },
+        )
+        .sum()
+    })
+
+    totals.all(total => total == totals[0])
+  })
+}
+
 // A set of fields that needs all of its members has just one relation that passes this.
 fn Group.expect_relation(self, terms: [Term], constant: Integer) {
   var divisor = Nat.zero()
@@ -128,7 +146,7 @@ fn Group.expect_relation(self, terms: [Term], constant: Integer) {
 }
 
 test "the search proposes just the rules that each group obeys" (seed: u32) {
-  trial = trial_for(seed)
+  trial = if each(false, true) { repetitive_trial_for(seed) } else { trial_for(seed) }
   options = Options { ..trial.options, keep_redundant: true }
   findings = mine_rows(trial.rows, options).findings
   groups = groups_of(trial.rows, options.min_support)
@@ -149,7 +167,8 @@ test "the search proposes just the rules that each group obeys" (seed: u32) {
 
     expected = group.simple_rules(options.max_categories)
     expect simple.size == expected.size and expected.all(rule => simple.has(rule))
-    expect related.sorted() == group.related_sets(options.max_linear_fields).keys().sorted()
+    sets = group.related_sets(options.max_linear_fields).keys()
+    expect related.sorted() == sets.filter(fields => not group.is_chance(fields)).sorted()
   }
 }
 

@@ -32,6 +32,20 @@ pub fn trial_for(seed: u32) -> Trial {
   }
 }
 
+// The same, but most fields only repeat a few usual rows, as a vendor's amounts do.
+pub fn repetitive_trial_for(seed: u32) -> Trial {
+  var trial = trial_for(seed), rng = random.new(seed +% 1)
+  usual_rows = copy trial.rows.first_items(2 + rng.below(6))
+  is_free = trial.rows[0].map(_ => rng.chance(0.2))
+  for edit row in trial.rows {
+    for at, value in usual_rows[rng.below(usual_rows.size)] {
+      if not is_free[at] { row[at] = value }
+    }
+  }
+
+  trial
+}
+
 fn pick(edit rng: Rng, choices: [Int]) -> Int { choices[rng.below(choices.size)] }
 
 // Half of the later fields merge an earlier one's categories, as countries do cities.

@@ -1,6 +1,7 @@
 // A finding is withheld if any samples would have given one like it.
 
 import miner { Options, Report, Value }
+import random
 
 import ./rows { Row, labeled, mine_rows, row_of }
 import ./tables { trial_for }
@@ -140,4 +141,16 @@ test "a plain sum needs no extra point, whatever its constant" {
 
   dates = Sheet { fields: ["issued", "due"], rows: repeated([[10, 40], [70, 100]], 6) }
   expect dates.lines().has("due = issued + 30 (12 samples)")
+}
+
+// The amounts are so large that a plain sum, or an extra point that fits, won't turn up by luck.
+test "unrelated amounts give no relation, however few there are and however often they're seen" (
+  seed: u32,
+) {
+  var rng = random.new(seed)
+  width = 2 + rng.below(6)
+  points = List.filled_by(1 + rng.below(9), _ => List.filled_by(width, _ => rng.below(1 << 62)))
+  options = Options { min_support: 1, max_linear_fields: width, keep_redundant: each(false, true) }
+  findings = mine_rows(repeated(points, 1 + rng.below(12)), options).findings
+  expect not findings.any(finding => finding.rule is :linear(..))
 }
