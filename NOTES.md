@@ -4,7 +4,6 @@
 The spec leaves these open. Each says what the package does today.
 - **Should a search that reaches its cap fail?** It doesn't. It returns what it has found, and the report says that it's incomplete.
 - **May one field hold both integers and categories, or be missing?** No. Mining refuses a mixed field by name, where the alternative is to leave it out silently.
-- **Does a repeated sample add support?** Yes. Support counts samples, and not different samples, so a linear relation can rest on a few points that were each seen often.
 - **Should a saved finding with an unknown key be refused?** It isn't. So if `condition` is misspelled in a file that's edited by hand, the rule applies to every record.
 
 ## Rules that must always hold
@@ -15,6 +14,8 @@ The spec leaves these open. Each says what the package does today.
 5. The search never tries more candidates than I allow, and tells me if it stopped early.
 6. Huge integers never cause a crash, a false finding or a wrong verdict.
 7. I never get a list of two or more categories unless one of them occurs twice among the samples that meet its condition.
+8. I never get a linear relation among k fields unless the samples that meet its condition show more than k combinations of values in them, or its coefficients in lowest terms are all 1 or -1.
+9. Nothing else is withheld as chance, and `keep_redundant` brings back nothing that is.
 
 ## Other rules that a user would notice
 - A value of the wrong kind in a new record breaks each rule that names its field. In a condition's field, it just doesn't meet the condition.

@@ -68,6 +68,9 @@ A candidate is one set of fields in one group of samples. The search takes all o
 ## What's withheld as chance
 Any samples would have given some findings, so these are left out, even with `keep_redundant`. Each rule looks at the samples that meet the finding's condition, or all of them if it has none.
 - **A list of two or more categories, if none of them occurs twice,** as with ids. One repeated id brings its list back, which then flags every new id, so it's still best to leave out a field of ids.
+- **A linear relation among k fields, unless those fields show more than k different combinations of values,** since any k points fit some such relation. One whose coefficients in lowest terms are all 1 or -1 is kept whatever its constant, since `total = net + tax` is seldom chance. A larger set of fields that contains a withheld relation gives none either.
+
+The samples can't always tell chance from a rule. A single odd sample can still set a coefficient: if `tax` is always a fifth of `net`, except on the one bill that has a `fee`, you get a relation among all three. And a true rule that's seen at too few points is withheld, as `5*tax = net` is with only two amounts.
 
 A withheld finding needn't follow from those that you get, and nothing is dropped as redundant because of it. Support still counts every sample, repeats included.
 

@@ -31,8 +31,9 @@ pub type RelationFinder { covariances: Map<(Size, Size), Integer> }
 pub fn RelationFinder.new() -> RelationFinder { RelationFinder { covariances: Map() } }
 
 // Returns the relation that needs every one of the chosen fields. It's in lowest terms, and its
-// last coefficient is positive. If fewer of them are already related, this is none, since any
-// relation among them all then follows from smaller ones.
+// last coefficient is positive. If fewer of them are already related, even by chance, this is none,
+// since any relation among them all then follows from smaller ones. It's also none if any samples
+// would have given a relation.
 pub fn RelationFinder.relation_among(edit self, numbers: [Series], chosen: [Size]) -> Rule? {
   proved require chosen.size > 0 and every at in chosen { at < numbers.size }
   proved require have_same_rows(numbers)
@@ -52,14 +53,50 @@ pub fn RelationFinder.relation_among(edit self, numbers: [Series], chosen: [Size
   weights = try null_vector(matrix)
   if weights.any(weight => weight.is_zero()) { return none }
 
+  // Any k points fit some relation among k fields, but seldom one that just adds and subtracts.
+  coefficients = in_lowest_terms(weights)
+  is_plain_sum = coefficients.all(coefficient => coefficient.magnitude.to_u64() == 1)
+  if not is_plain_sum and distinct_rows(numbers, chosen, chosen.size + 1).size <= chosen.size {
+    return none
+  }
+
   var terms = List<Term>(), constant = ExactSum()
-  for at, coefficient in in_lowest_terms(weights) {
+  for at, coefficient in coefficients {
     series = numbers[chosen[at]]
     terms.push(Term { coefficient, field: series.field })
     constant.add_big_product(coefficient, series.values[0])
   }
 
   :linear(terms, constant.total())
+}
+
+// A point is one combination of values in the chosen fields. This returns a row for each different
+// point, until it has as many as the limit.
+fn distinct_rows(numbers: [Series], chosen: [Size], limit: Size) -> List<Size> {
+  proved require numbers.size > 0 and have_same_rows(numbers)
+  proved require every at in chosen { at < numbers.size }
+  claim result.size <= limit and every row in result { row < numbers[0].values.size }
+  claim every i, row in result {
+    every earlier in result[..i] { not is_same_point(numbers, chosen, earlier, row) }
+  }
+
+  claim result.size == limit or every row in 0..numbers[0].values.size {
+    any found in result { is_same_point(numbers, chosen, found, row) }
+  }
+
+  var rows = List<Size>()
+  for row in 0..numbers[0].values.size {
+    if rows.size == limit { break }
+    if not rows.any(earlier => is_same_point(numbers, chosen, earlier, row)) { rows.push(row) }
+  }
+
+  rows
+}
+
+fn is_same_point(numbers: [Series], chosen: [Size], a: Size, b: Size) -> Bool {
+  proved require every at in chosen { at < numbers.size and max(a, b) < numbers[at].values.size }
+
+  chosen.all(at => numbers[at].values[a] == numbers[at].values[b])
 }
 
 pub spec fn have_same_rows(numbers: [Series]) -> Bool {

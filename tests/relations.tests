@@ -57,8 +57,9 @@ test "a wide relation is found just when the caller allows that many fields" {
 test "a relation is exact at the ends of Int" {
   (low, high) = (Int.min_value(), Int.max_value())
   expect relations([row_of([low, high]), row_of([high, low]), row_of([0, -1])]) == ["b = -a - 1"]
-  expect relations([row_of([low, 0]), row_of([high, 1])])
-    == ["18446744073709551615*b = a + 9223372036854775808"]
+
+  rows = [[low, 0, 0], [0, low, 0], [high, 0, 1], [0, high, 1]].map(point => row_of(point))
+  expect relations(rows) == ["18446744073709551615*c = a + b + 9223372036854775808"]
 }
 
 test "a sum that only holds by wrapping around isn't a relation" {
