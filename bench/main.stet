@@ -62,4 +62,18 @@ fn main() {
     1400,
     (row, _) => :integer(if row == 0 { rng.below(Int.max_value()) } else { 0 }),
   )
+
+  // Apart from a row's number, each field has a few usual amounts, so every relation is withheld.
+  for (points, width) in [(3, 100), (6, 20)] {
+    amounts = List.filled_by(points * width, _ => rng.below(1_000_000))
+    time(
+      "{points} usual amounts",
+      100_000,
+      width,
+      (row, column) => :integer(
+        if column == 0 { row } else { amounts[row % points * width + column] }
+      ),
+      Options { max_linear_fields: points },
+    )
+  }
 }

@@ -24,11 +24,17 @@ pub fn Series.new(field: Str, take values: List<Int>) -> Series {
   Series { field, values, total }
 }
 
-// Remembers the covariance of each pair of positions in one list of Series. They're only worked out
-// when a candidate needs them, so that the cap limits this work too.
-pub type RelationFinder { covariances: Map<(Size, Size), Integer> }
+// Remembers what it has worked out about positions in one list of Series. That's only done when a
+// candidate needs it, so that the cap limits this work too.
+pub type RelationFinder {
+  covariances: Map<(Size, Size), Integer>,
+  // How many points some fields have, counted up to a limit.
+  point_counts: Map<(List<Size>, Size), Size>,
+}
 
-pub fn RelationFinder.new() -> RelationFinder { RelationFinder { covariances: Map() } }
+pub fn RelationFinder.new() -> RelationFinder {
+  RelationFinder { covariances: Map(), point_counts: Map() }
+}
 
 // Returns the relation that needs every one of the chosen fields. It's in lowest terms, and its
 // last coefficient is positive. If fewer of them are already related, even by chance, this is none,
@@ -56,9 +62,7 @@ pub fn RelationFinder.relation_among(edit self, numbers: [Series], chosen: [Size
   // Any k points fit some relation among k fields, but seldom one that just adds and subtracts.
   coefficients = in_lowest_terms(weights)
   is_plain_sum = coefficients.all(coefficient => coefficient.magnitude.to_u64() == 1)
-  if not is_plain_sum and distinct_rows(numbers, chosen, chosen.size + 1).size <= chosen.size {
-    return none
-  }
+  if not is_plain_sum and not @has_spare_point(numbers, chosen) { return none }
 
   var terms = List<Term>(), constant = ExactSum()
   for at, coefficient in coefficients {
@@ -70,8 +74,32 @@ pub fn RelationFinder.relation_among(edit self, numbers: [Series], chosen: [Size
   :linear(terms, constant.total())
 }
 
-// A point is one combination of values in the chosen fields. This returns a row for each different
-// point, until it has as many as the limit.
+// Whether some related fields have more points than there are fields. A point is one combination of
+// their values. A count can take a pass over the rows, so to let many sets share one, it leaves out
+// the fields that earlier ones decide. The relation always decides the last.
+fn RelationFinder.has_spare_point(edit self, numbers: [Series], related: [Size]) -> Bool {
+  proved require related.size > 0 and every at in related { at < numbers.size }
+  proved require have_same_rows(numbers)
+
+  enough = related.size + 1
+  var deciding = List<Size>(), points = 1
+  for at in related[..related.size - 1] {
+    wider = deciding + [at]
+    count = @point_counts.get_or_insert_by(
+      (wider, enough),
+      () => distinct_rows(numbers, wider, enough).size,
+    )
+    if count == enough { return true }
+    if count > points {
+      deciding = wider
+      points = count
+    }
+  }
+
+  false
+}
+
+// Returns a row for each different point, until it has as many as the limit.
 fn distinct_rows(numbers: [Series], chosen: [Size], limit: Size) -> List<Size> {
   proved require numbers.size > 0 and have_same_rows(numbers)
   proved require every at in chosen { at < numbers.size }

@@ -65,3 +65,19 @@ test "a country's long list of customers isn't read again for each of them" {
   expect report.findings.size == 2 + 2 + 30_000
   expect statements(report).last() == `when customer is "9999": country is "1"`
 }
+
+// If each withheld relation takes a pass over the samples, this runs into stet's time limit.
+test "many fields with a few usual amounts aren't read again for each set of them" {
+  (points, width) = each((3, 40), (6, 20))
+  var rng = random.new(1)
+  names = List.filled_by(width, column => "f{column}")
+  amounts = Map.of(names, name => (name, List.filled_by(points, _ => rng.below(1_000_000))))
+  report = miner.mine(
+    row_numbers(30_000),
+    names + ["row"],
+    (row, field) => Value.integer(if field == "row" { row } else { amounts[field][row % points] }),
+    Options { max_linear_fields: points },
+  )
+
+  expect report.is_complete and not report.findings.any(finding => finding.rule is :linear(..))
+}
