@@ -4,7 +4,6 @@
 The spec leaves these open. Each says what the package does today.
 - **Should a search that reaches its cap fail?** It doesn't. It returns what it has found, and the report says that it's incomplete.
 - **May one field hold both integers and categories, or be missing?** No. Mining refuses a mixed field by name, where the alternative is to leave it out silently.
-- **Should a saved finding with an unknown key be refused?** It isn't. So if `condition` is misspelled in a file that's edited by hand, the rule applies to every record.
 
 ## Rules that must always hold
 1. A record that I gave as a sample is never flagged by the findings that I got back.

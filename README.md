@@ -7,7 +7,7 @@ What seems always to be true of these records? Give `mine` some samples, their f
     issued < due (60 samples)
     when kind is "export": tax = 0 (20 samples)
 
-Findings are plain data that you can run against new records, or save with `json.encode`. **They're guesses about anything that you didn't sample.** A range, above all, is only as wide as the samples.
+Findings are plain data that you can run against new records, or save as JSON. **They're guesses about anything that you didn't sample.** A range, above all, is only as wide as the samples.
 
 ## Using it
 Add this folder to your project with `stet add DIR local/miner`. This program learns how a function behaves, and then checks a wrong answer:
@@ -65,6 +65,19 @@ An accessor may fail, and its failure is passed on to you. A `Finding` has a `su
 
 A candidate is one set of fields in one group of samples. The search takes all of the samples first, and then each category from the largest down. In each it tries single fields, then pairs, then larger sets. bench/main.stet times it: a million samples of 12 fields take about 2 seconds. With up to 1,000 samples, a million candidates take a few seconds, or 20 if nearly all of the fields are related. The cap counts candidates and not time: single fields, pairs and findings each take a pass over their samples, a relation among four or more fields with few values may too, and a million sets of about ten fields take most of a minute.
 
+## Saving and loading findings
+```stet
+import io
+import json
+import local/miner { Finding }
+
+fn save(findings: List<Finding>) { io.save("findings.json", json.encode(findings)) }
+
+fn load() -> List<Finding> { json.decode_strict<List<Finding>>(io.read("findings.json")) }
+```
+
+Load with `json.decode_strict`, which fails on a key that it doesn't know, and says where it is. `json.decode` skips such a key, so if an edit misspelled `condition`, a rule for exports would apply to every record.
+
 ## What's withheld as chance
 Any samples would have given some findings, so these are left out, even with `keep_redundant`. Each rule looks at the samples that meet the finding's condition, or all of them if it has none.
 - **A list of two or more categories, if none of them occurs twice,** as with ids. One repeated id brings its list back, which then flags every new id, so it's still best to leave out a field of ids.
@@ -107,6 +120,6 @@ These are the 2 calls of `panic` that `stet add` reports. Only a bug in the mine
 - `mine` reads every field that you name, and fails only for a mixed field or with your accessor's failure.
 - `candidates_tried` is the right total, and a report says so when the search stopped early.
 - The kinds of redundancy above really are dropped.
-- The wording and JSON of findings, and the time that mining takes.
+- The wording and JSON of findings, that strict loading refuses an unknown key, and the time that mining takes.
 
 Adding the package to a project proves its indexes and sums again, which can take a minute. slow/importer.sh tests that, and the gate doesn't run it.

@@ -1,0 +1,38 @@
+// Saved findings are loaded as README.md shows, so that a typo can't change what one means.
+
+import json
+import miner { Finding }
+
+fn load(saved: Str) -> List<Finding> { json.decode_strict<List<Finding>>(saved) }
+
+fn refusal_of(saved: Str) -> Text {
+  _ = load(saved) catch e { return "{e}" }
+  "it loaded"
+}
+
+test "a misspelled condition is refused by name" {
+  saved =
+    `[{"conditon":{"field":"kind","category":"export"},"rule":{"range":["tax",0,0]},"support":20}]`
+  expect refusal_of(saved).contains("conditon")
+  expect load(saved.replace("conditon", "condition")).map(finding => "{finding}")
+    == [`when kind is "export": tax = 0 (20 samples)`]
+}
+
+test "an unknown key is refused in each part of a finding" {
+  saved = `[{"condition":{"field":"a","category":"sale"},`
+    + `"rule":{"linear":[[{"coefficient":"2","field":"b"}],"6"]},"support":1}]`
+
+  expect load(saved).size == 1
+  (key, place) = each(
+    (`"support"`, "[0]"),
+    (`"category"`, "[0].condition"),
+    (`"linear"`, "[0].rule.*"),
+    (`"coefficient"`, "[0].rule.linear[0][0]"),
+  )
+
+  expect refusal_of(saved.replace(key, `"typo":1,` + key)).starts_with("\"{place}\": ")
+}
+
+test "any findings that were saved can be loaded" (findings: List<Finding>) {
+  expect load(json.encode(findings)) == findings
+}
