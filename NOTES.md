@@ -1,9 +1,7 @@
 # Notes
 
 ## Open questions
-The spec leaves these open. Each says what the package does today.
-- **Should a search that reaches its cap fail?** It doesn't. It returns what it has found, and the report says that it's incomplete.
-- **May one field hold both integers and categories, or be missing?** No. Mining refuses a mixed field by name, where the alternative is to leave it out silently.
+None.
 
 ## Rules that must always hold
 1. A record that I gave as a sample is never flagged by the findings that I got back.
@@ -19,6 +17,7 @@ The spec leaves these open. Each says what the package does today.
 ## Other rules that a user would notice
 - A value of the wrong kind in a new record breaks each rule that names its field. In a condition's field, it just doesn't meet the condition.
 - A condition is one field holding one category. An integer is never a condition, so the accessor has to return a code or a flag as a category.
+- A field can't be missing, so the accessor has to return a value for each, or fail.
 - Categories are compared byte for byte.
 - In a finding's text, a category is always quoted. So is a field, unless its name starts with a letter or `_` and has only those, digits and dots. Inside quotes, a character that could break the line or reverse its direction is escaped, as JSON would write it.
 - `mine` asks the accessor once for each sample and field, and a field that's named twice counts once.

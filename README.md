@@ -58,7 +58,7 @@ An accessor may fail, and its failure is passed on to you. A `Finding` has a `su
 | Option | Default | What it does |
 |-|-|-|
 | `min_support` | 10 | Withholds a finding unless this many samples meet its condition. With fewer samples than this, nothing is found. It has to be at least 1. |
-| `max_candidates` | 1,000,000 | Stops the search, and makes `is_complete` false if there was more to try. |
+| `max_candidates` | 1,000,000 | Stops the search. You get what it has found, and `is_complete` is false if there was more to try. |
 | `max_linear_fields` | 3 | The most fields in one linear relation. |
 | `max_categories` | 16 | The most categories that one finding lists. A field with more can still be a condition. |
 | `keep_redundant` | false | Also returns what follows from other findings. Set it if you'll discard some by hand. |
@@ -103,6 +103,7 @@ The proofs are checked with an Int standing for your record type, and for any ac
 - A record that passes the findings that `mine` returns also passes all that the search proposed, whatever values the record holds. With `keep_redundant`, you get just what was proposed.
 - `check` gives the verdict that exact arithmetic does, however large the numbers are. `violations` returns every broken finding and no other, in order. Both are for a record whose accessor can read each field that the findings name.
 - Each list of categories in a report is sorted.
+- Given a group's values in a field, the search lists their categories unless there are more than `max_categories`, or there are two or more and none repeats. That a report has just those lists, less the redundant ones, is only tested.
 - `candidates_tried` is never above the cap, and a report is only incomplete if it reached the cap.
 - Given a group's integer fields, the search tries every pair and every larger set up to `max_linear_fields`, unless the cap stops it, and counts each set that it tries. What it finds in a set of fields is only tested.
 - No index is out of range and no sum overflows. `mine` and `violations` end, if your accessor does.
@@ -117,6 +118,7 @@ These are the 2 calls of `panic` that `stet add` reports. Only a bug in the mine
 **Only tested**
 - The order of the samples makes no difference to the report as a whole.
 - The search finds every rule that it should, with `keep_redundant` or without. On generated tables of up to ten fields, it proposes just what a plain model does, and in a small world, the findings flag just the records that a model does. Examples go up to 200,000 samples, 100 fields, 30,000 categories and a relation among 12 fields.
+- A linear relation is withheld as chance just when the rule above says so.
 - `mine` reads every field that you name, and fails only for a mixed field or with your accessor's failure.
 - `candidates_tried` is the right total, and a report says so when the search stopped early.
 - The kinds of redundancy above really are dropped.
