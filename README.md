@@ -63,7 +63,7 @@ An accessor may fail, and its failure is passed on to you. A `Finding` has a `su
 | `max_categories` | 16 | The most categories that one finding lists. A field with more can still be a condition. |
 | `keep_redundant` | false | Also returns what follows from other findings. Set it if you'll discard some by hand. |
 
-A candidate is one set of fields in one group of samples. The search takes all of the samples first, and then each category from the largest down. In each it tries single fields, then pairs, then larger sets. bench/main.stet times it: a million samples of 12 fields take about 2 seconds. With up to 1,000 samples, a million candidates take a few seconds, or 20 if nearly all of the fields are related. The cap counts candidates and not time: single fields, pairs and findings each take a pass over their samples, a relation among four or more fields with few values may too, and a million sets of about ten fields take most of a minute.
+A candidate is one set of fields in one group of samples. The search takes all of the samples first, and then each category from the largest down. In each it tries single fields, then pairs, then larger sets. bench/main.stet times it: a million samples of 12 fields take about 2 seconds. With up to 1,000 samples, a million candidates take a few seconds, or 20 if nearly all of the fields are related. The cap counts candidates and not time: single fields, pairs and findings each take a pass over their samples, and a million sets of about ten fields take most of a minute. A relation among four or more fields with few values may take a pass too, so with `max_linear_fields` at 8, 100,000 samples of 20 two-valued fields can take half a minute.
 
 ## Saving and loading findings
 ```stet

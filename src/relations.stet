@@ -38,8 +38,8 @@ pub fn RelationFinder.new() -> RelationFinder {
 
 // Returns the relation that needs every one of the chosen fields. It's in lowest terms, and its
 // last coefficient is positive. If fewer of them are already related, even by chance, this is none,
-// since any relation among them all then follows from smaller ones. It's also none if any samples
-// would have given a relation.
+// since any relation among them all then follows from smaller ones. It's also none if the
+// relation rests on too few points.
 pub fn RelationFinder.relation_among(edit self, numbers: [Series], chosen: [Size]) -> Rule? {
   proved require chosen.size > 0 and every at in chosen { at < numbers.size }
   proved require have_same_rows(numbers)
