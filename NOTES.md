@@ -6,13 +6,17 @@ None.
 ## Rules that must always hold
 1. A record that I gave as a sample is never flagged by the findings that I got back.
 2. Shuffling my samples changes nothing in the report.
-3. Dropping a redundant finding loses me nothing: a record that passes the findings kept would have passed the dropped ones too. Nothing is dropped for the sake of a finding that's withheld.
+3. Dropping a redundant finding loses me nothing: a record that passes the findings kept would have passed the dropped ones too. Nothing is dropped for the sake of a finding that's withheld, or that a clock rules out.
 4. A finding's support is the number of my samples that meet its condition, and it's never below my threshold.
 5. The search never tries more candidates than I allow, and tells me if it stopped early.
 6. Huge integers never cause a crash, a false finding or a wrong verdict.
 7. I never get a list of two or more categories unless one of them occurs twice among the samples that meet its condition.
-8. I never get a linear relation among k fields unless the samples that meet its condition show more than k combinations of values in them, or its coefficients in lowest terms are all 1 or -1.
+8. I never get a linear relation among k fields unless the samples that meet its condition show more than k combinations of values in them, or its coefficients in lowest terms are all 1 or -1. Combinations that differ only by moves count as one.
 9. Nothing else is withheld as chance, and `keep_redundant` brings back nothing that is.
+10. Moving a record, by adding one amount to every field of a clock, never changes the verdict of a finding that was mined with that clock. Moving my samples, each by its own amount, changes nothing in the report.
+11. The order of my clocks, or of the names within one, makes no difference, even to a failure.
+12. Clocks change neither `candidates_tried` nor `is_complete`.
+13. Findings that I've already saved still load, and give the same verdicts.
 
 ## Other rules that a user would notice
 - A value of the wrong kind in a new record breaks each rule that names its field. In a condition's field, it just doesn't meet the condition.
@@ -21,7 +25,8 @@ None.
 - Categories are compared byte for byte.
 - In a finding's text, a category is always quoted. So is a field, unless its name starts with a letter or `_` and has only those, digits and dots. Inside quotes, a character that could break the line or reverse its direction is escaped, as JSON would write it.
 - `mine` asks the accessor once for each sample and field, and a field that's named twice counts once.
-- Of several mixed fields, the first that was named is reported.
+- Of several faults, one is reported. The clocks' names are checked before any sample is read: first for one that isn't a field, and then for a field on two clocks. Next come mixed fields, and last a clock's field that holds only categories. Of several unknown names, the first in byte order is reported, and otherwise the first among the fields.
 - The order of the fields matters. A relation is solved for its last field, earlier fields are searched first, and of two findings that say the same thing, the one about earlier fields is kept.
-- Findings come a group at a time, in the order that the groups are searched. Within one come the categories that contain it, from the smallest up, and then lists of categories, constants, linear relations, ranges and then orderings.
-- A linear relation is in lowest terms, has no field that it doesn't need, and has a positive last coefficient.
+- Findings come a group at a time, in the order that the groups are searched. Within one come the categories that contain it, from the smallest up, and then lists of categories, constants, linear relations, ranges, gaps and then orderings. A gap with equal bounds goes with the other gaps.
+- If two categories have the same samples, each contains the other, and a gap that they share is kept only for the one that's searched first.
+- A linear relation is in lowest terms, has no field that it doesn't need in order to hold and be balanced, and has a positive last coefficient.
