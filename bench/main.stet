@@ -22,8 +22,9 @@ fn time(
   )
 
   elapsed = Clock.monotonic() - start
+  relations = report.findings.count(finding => finding.rule is :linear(..))
   Console.print(
-    "{title}, {rows} x {width}: {report.findings.size} findings from {report.candidates_tried} candidates in {elapsed.ms()} ms"
+    "{title}, {rows} x {width}: {report.findings.size} findings ({relations} linear) from {report.candidates_tried} candidates in {elapsed.ms()} ms"
   )
 }
 
@@ -56,12 +57,10 @@ fn main() {
     200,
     (row, column) => :integer(row * column + row * row % 13 * column * column),
   )
-  time(
-    "every pair related",
-    10,
-    1400,
-    (row, _) => :integer(if row == 0 { rng.below(Int.max_value()) } else { 0 }),
-  )
+
+  // Each pair has three points. With only two, its relation would be withheld, and never pruned.
+  slopes = List.filled_by(1400, _ => rng.below(Int.max_value() / 2))
+  time("every pair related", 10, slopes.size, (row, column) => :integer(row % 3 * slopes[column]))
 
   // Apart from a row's number, each field has a few usual amounts, so every relation is withheld.
   for (points, width) in [(3, 100), (6, 20)] {
