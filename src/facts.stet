@@ -89,6 +89,7 @@ pub fn Facts.assume(edit self, rule: Rule) {
 
       @equations.add(Form.of_equation(terms, constant))
     }
+    :gap(..) => {}
   }
 }
 
@@ -131,6 +132,7 @@ pub fn Facts.imply(self, rule: Rule) -> Bool {
         and @make_positive(Form.of_difference(right, left, if is_strict { 0 } else { 1 })))
     :linear(terms, constant) => terms.all(term => @bounds.has(term.field))
       and @equations.cancel(Form.of_equation(terms, constant))
+    :gap(..) => false
   }
 }
 

@@ -21,6 +21,8 @@ pub type Rule =
   | ordering(left: Text, right: Text, is_strict: Bool)
   // The terms add up to exactly the constant.
   | linear(terms: List<Term>, constant: Integer)
+  // low <= field - base <= high
+  | gap(field: Text, base: Text, low: Integer, high: Integer)
 
 // Met by the records whose field holds this category.
 pub data Condition { field: Text, category: Text }
@@ -94,6 +96,12 @@ internal fn Rule.holds<Record, E>(
 
       sum.total().compare(constant) == 0
     }
+    :gap(field, base, low, high) => {
+      :integer(a) = accessor(record, field) else return false
+      :integer(b) = accessor(record, base) else return false
+      difference = Integer.from_i128(i128(a) - b)
+      low.compare(difference) <= 0 and difference.compare(high) <= 0
+    }
   }
 }
 
@@ -119,6 +127,11 @@ pub spec fn Rule.is_true_of(self, value_of: fn(Str) -> Value) -> Bool {
     }
     :linear(terms, constant) =>
       are_integers(terms, value_of) and total_of(terms, value_of) == constant.value()
+    :gap(field, base, low, high) => {
+      value_of(field) is :integer(a)
+        and value_of(base) is :integer(b)
+        and low.value() <= a - b <= high.value()
+    }
   }
 }
 
@@ -131,6 +144,7 @@ pub spec fn Rule.fields(self) -> [Text] {
     :one_of(field, _) | :range(field, _, _) => [field]
     :ordering(left, right, _) => [left, right]
     :linear(terms, _) => terms.map(term => term.field)
+    :gap(field, base, _, _) => [field, base]
   }
 }
 

@@ -47,7 +47,8 @@ fn preference(rule: Rule, groups: Groups) -> (Int, Size) {
     :range(_, low, high) if low == high => (2, 0)
     :linear(..) => (3, 0)
     :range(..) => (4, 0)
-    :ordering(..) => (5, 0)
+    :gap(..) => (5, 0)
+    :ordering(..) => (6, 0)
   }
 }
 

@@ -28,6 +28,10 @@ pub fn rule_text(rule: Rule) -> Text {
     :ordering(left, right, is_strict) =>
       "{name_text(left)} {if is_strict { "<" } else { "<=" }} {name_text(right)}"
     :linear(terms, constant) => equation_text(terms, constant)
+    :gap(field, base, low, high) => {
+      difference = "{name_text(field)} - {name_text(base)}"
+      if low == high { "{difference} = {low}" } else { "{low} <= {difference} <= {high}" }
+    }
   }
 }
 

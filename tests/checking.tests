@@ -2,7 +2,7 @@ import big { Integer }
 import json
 import miner { Finding, Rule, Term, Value, Verdict }
 
-import ./rows { Row, cell, everywhere, labeled, linear, row_of, when }
+import ./rows { Row, cell, everywhere, gap, labeled, linear, row_of, when }
 
 fn verdict(rule: Rule, row: Row) -> Verdict { everywhere(rule).check(row, cell) }
 
@@ -16,6 +16,21 @@ test "only a strict ordering is broken by a tie" {
   expect verdict(:ordering("a", "b", true), row_of([2, 2])) == :broken
   expect verdict(:ordering("a", "b", true), row_of([1, 2])) == :holds
   expect verdict(:ordering("a", "b", false), row_of([3, 2])) == :broken
+}
+
+test "a gap includes both of its ends" {
+  verdicts = [97, 98, 105, 106].map(n => verdict(gap("b", "a", -2, 5), row_of([100, n])))
+  expect verdicts == [:broken, :holds, :holds, :broken]
+}
+
+test "a gap isn't fooled by a difference that would wrap around" {
+  ends = row_of([Int.min_value(), Int.max_value()])
+  expect verdict(each(gap("b", "a", -1, 1), gap("a", "b", -1, 1)), ends) == :broken
+
+  huge = Integer.from_int(10).pow(40)
+  expect verdict(:gap("b", "a", huge.neg(), huge), ends) == :holds
+  expect verdict(:gap("b", "a", huge, huge), ends) == :broken
+  expect verdict(:gap("a", "b", huge.neg(), huge.neg()), ends) == :broken
 }
 
 test "a category has to be listed exactly" {
@@ -47,6 +62,8 @@ test "a value of the wrong kind breaks a rule" {
   expect verdict(:ordering("a", "b", false), row) == :broken
   expect verdict(:ordering("b", "a", false), row) == :broken
   expect verdict(linear([(1, "a"), (1, "b")], 0), row) == :broken
+  expect verdict(gap("a", "b", -9, 9), row) == :broken
+  expect verdict(gap("b", "a", -9, 9), row) == :broken
   expect verdict(:one_of("b", Set<Text>.of(["0"])), row) == :broken
 }
 
@@ -108,6 +125,7 @@ test "findings that were saved as JSON keep their meaning" {
     everywhere(:one_of("a", Set<Text>.of(["gift", "sale"]))),
     everywhere(:ordering("b", "c", true)),
     everywhere(linear([(-2, "b")], 6)),
+    everywhere(gap("c", "b", -1, 60)),
   ]
 
   saved = [
@@ -115,6 +133,7 @@ test "findings that were saved as JSON keep their meaning" {
     `{"rule":{"one_of":["a",["gift","sale"]]},"support":1}`,
     `{"rule":{"ordering":["b","c",true]},"support":1}`,
     `{"rule":{"linear":[[{"coefficient":"-2","field":"b"}],"6"]},"support":1}`,
+    `{"rule":{"gap":["c","b","-1","60"]},"support":1}`,
   ]
 
   expect saved.map(text => json.decode<Finding>(text)) == findings

@@ -3,7 +3,7 @@
 import json
 import miner { Finding, MixedField }
 
-import ./rows { everywhere, linear, when }
+import ./rows { everywhere, gap, linear, when }
 
 type Token = name(Text) | number(Text) | symbol(Char)
 
@@ -53,6 +53,8 @@ fn lines_naming(name: Str) -> List<Text> {
     everywhere(:ordering(name, name, true)),
     everywhere(linear([(-1, name), (1, "other")], 1)),
     everywhere(linear([(3, name), (1, name)], 0)),
+    everywhere(gap(name, name, -1, 2)),
+    everywhere(gap(name, name, 2, 2)),
   ]
 
   findings.map(finding => "{finding}") + ["{MixedField { field: name }}"]

@@ -27,6 +27,10 @@ pub fn linear(terms: [(Int, Str)], constant: Int) -> Rule {
   )
 }
 
+pub fn gap(field: Str, base: Str, low: i128, high: i128) -> Rule {
+  :gap(field, base, Integer.from_i128(low), Integer.from_i128(high))
+}
+
 pub fn mine_rows(rows: [Row], options: Options = Options { min_support: 1 }) -> Report {
   width = rows.first()?.size else 0
   fields = List.filled_by(width, field_name)

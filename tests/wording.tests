@@ -1,12 +1,17 @@
 import miner { Finding, MixedField, Rule }
 
-import ./rows { linear, row_of, statements, when }
+import ./rows { gap, linear, row_of, statements, when }
 
 test "ranges and orderings read as comparisons" {
   expect "{Rule.range("age", -1, 9)}" == "-1 <= age <= 9"
   expect "{Rule.range("age", 4, 4)}" == "age = 4"
   expect "{Rule.ordering("start", "end", true)}" == "start < end"
   expect "{Rule.ordering("start", "end", false)}" == "start <= end"
+}
+
+test "a gap reads as bounds on a difference" {
+  expect "{gap("due", "issued", 14, 60)}" == "14 <= due - issued <= 60"
+  expect "{gap("issued", "due", -30, -30)}" == "issued - due = -30"
 }
 
 test "categories are quoted, so that a finding stays on one line" {
