@@ -8,6 +8,7 @@ must only panic explicitly
 
 import ./src/any_record { AnyRecord }
 import ./src/budget { Budget }
+import ./src/clocks as field_clocks { Clocks }
 import ./src/findings
 import ./src/options as search_options
 import ./src/pruning { without_redundant }
@@ -26,6 +27,8 @@ pub type Term = findings.Term
 pub type Verdict = findings.Verdict
 pub type Options = search_options.Options
 pub type MixedField = table.MixedField
+pub type BadClock = field_clocks.BadClock
+pub type ClockFault = field_clocks.ClockFault
 
 pub data Report {
   findings: List<Finding>,
@@ -41,7 +44,7 @@ pub fn mine<Record, E>(
   fields: [Str],
   accessor: fn(Record, Str) -> Value fails E,
   options: Options = Options {},
-) -> Report fails E | MixedField {
+) -> Report fails E | MixedField | BadClock {
   // Every sample passes every finding.
   claim if succeeds {
     every finding in result.findings {
@@ -90,7 +93,9 @@ pub fn mine<Record, E>(
 
   claim terminates
 
+  clocks = Clocks(options.clocks, fields)
   values = Table.read(samples, fields, accessor)
+  clocks.refuse_categories(values)
   report = report_on(values, options)
 
   // What's true of the table is true of the samples, since it holds the accessor's answers.

@@ -1,7 +1,7 @@
 // Claims that need a caller. A user's accessor may panic, so these use one that can't, on records
 // that can hold any values. Nothing here runs.
 
-import ./miner { Finding, MixedField, Options, Report, Value }
+import ./miner { BadClock, Finding, MixedField, Options, Report, Value }
 import ./src/divisors { exact_quotient }
 
 pub type Record = Map<Text, Value>
@@ -17,7 +17,7 @@ pub fn checking_never_crashes(findings: [Finding], record: Record) -> List<Findi
 // The two functions that are let off each have one `panic`, which tests the miner's own work. The
 // recursion is in big's arithmetic.
 pub fn mining_never_crashes(samples: [Record], fields: [Str], options: Options) -> Report
-    fails MixedField {
+    fails MixedField | BadClock {
   claim never panics except [miner.report_on, exact_quotient, "deep recursion"]
 
   miner.mine(samples, fields, field_of, options)
@@ -33,7 +33,7 @@ pub fn mine_with_any_accessor(
   fields: [Str],
   accessor: fn(Int, Str) -> Value fails Unreadable,
   options: Options,
-) -> Report fails Unreadable | MixedField {
+) -> Report fails Unreadable | MixedField | BadClock {
   miner.mine(samples, fields, accessor, options)
 }
 

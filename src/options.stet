@@ -15,4 +15,7 @@ pub data Options {
   // Also return the findings that follow from others. Set this if you mean to discard some by hand,
   // since a finding that's dropped may depend on one that you discard.
   keep_redundant: Bool = false,
+  // Each clock lists integer fields that move on together, such as an invoice's dates. No finding
+  // is affected by adding one amount to all of a clock's fields.
+  clocks: List<List<Text>> = [],
 }

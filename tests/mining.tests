@@ -35,6 +35,7 @@ test "the defaults are those in the README" {
     max_linear_fields: 3,
     max_categories: 16,
     keep_redundant: false,
+    clocks: [],
   }
 }
 

@@ -1,7 +1,7 @@
 // Reads findings as a person would, to see that no name or category can pass for something else.
 
 import json
-import miner { Finding, MixedField }
+import miner { BadClock, ClockFault, Finding, MixedField }
 
 import ./rows { everywhere, gap, linear, when }
 
@@ -57,7 +57,9 @@ fn lines_naming(name: Str) -> List<Text> {
     everywhere(gap(name, name, 2, 2)),
   ]
 
-  findings.map(finding => "{finding}") + ["{MixedField { field: name }}"]
+  findings.map(finding => "{finding}")
+    + ["{MixedField { field: name }}"]
+    + ClockFault.all.map(fault => "{BadClock { field: name, fault }}")
 }
 
 fn expect_reads_as_itself(name: Str) {

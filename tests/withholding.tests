@@ -4,28 +4,8 @@ import miner { Options, Report, Value }
 import random
 
 import ./rows { Row, labeled, mine_rows, row_of }
+import ./sheets { Sheet }
 import ./tables { trial_for }
-
-// Rows whose fields have names of their own.
-data Sheet { fields: List<Text>, rows: List<Row> }
-
-fn Sheet.cell(self, row: Row, field: Str) -> Value {
-  row[@fields.find(field) else panic("there's no {field}")]
-}
-
-fn Sheet.mine(self, options: Options = Options {}) -> Report {
-  miner.mine(@rows, @fields, (row, field) => @cell(row, field), options)
-}
-
-fn Sheet.lines(self, options: Options = Options {}) -> List<Text> {
-  @mine(options).findings.map(finding => "{finding}")
-}
-
-fn Sheet.broken_by(self, record: Row) -> List<Text> {
-  miner
-    .violations(@mine().findings, record, (row, field) => @cell(row, field))
-    .map(finding => "{finding}")
-}
 
 fn payment(kind: Str, id: Int) -> Row { [:category(kind), :category("N{id}")] }
 

@@ -1,0 +1,34 @@
+// Rows whose fields have names of their own.
+
+import miner { Options, Report, Value }
+
+import ./rows { Row, labeled }
+
+pub data Sheet { fields: List<Text>, rows: List<Row> }
+
+fn Sheet.cell(self, row: Row, field: Str) -> Value {
+  row[@fields.find(field) else panic("there's no {field}")]
+}
+
+pub fn Sheet.mine(self, options: Options = Options {}) -> Report {
+  miner.mine(@rows, @fields, (row, field) => @cell(row, field), options)
+}
+
+pub fn Sheet.lines(self, options: Options = Options {}) -> List<Text> {
+  @mine(options).findings.map(finding => "{finding}")
+}
+
+pub fn Sheet.broken_by(self, record: Row, options: Options = Options {}) -> List<Text> {
+  miner
+    .violations(@mine(options).findings, record, (row, field) => @cell(row, field))
+    .map(finding => "{finding}")
+}
+
+// A's invoices are due in 30 days, and B's in 14 and 60 in turn.
+pub fn two_vendors() -> Sheet {
+  Sheet {
+    fields: ["vendor", "issued", "due"],
+    rows: List.filled_by(10, day => labeled("A", [day, day + 30]))
+      + List.filled_by(10, day => labeled("B", [day, day + [14, 60][day % 2]])),
+  }
+}
