@@ -70,7 +70,7 @@ pub fn mine<Record, E>(
 
   // Any record that passes the findings also passes all that the search proposed.
   claim if succeeds {
-    search.propose.calls.size == 1 and every search.propose(_, _, _, _) returned proposed {
+    search.propose.calls.size == 1 and every search.propose(_, _, _, _, _) returned proposed {
       every record: AnyRecord {
         if record.passes(result.findings) { record.passes(proposed) }
       }
@@ -78,7 +78,7 @@ pub fn mine<Record, E>(
   }
 
   claim if succeeds and options.keep_redundant {
-    every search.propose(_, _, _, _) returned proposed { result.findings == proposed }
+    every search.propose(_, _, _, _, _) returned proposed { result.findings == proposed }
   }
 
   // A list of categories is sorted, so it doesn't show which sample came first.
@@ -96,7 +96,7 @@ pub fn mine<Record, E>(
   clocks = Clocks(options.clocks, fields)
   values = Table.read(samples, fields, accessor)
   clocks.refuse_categories(values)
-  report = report_on(values, options)
+  report = report_on(values, clocks, options)
 
   // What's true of the table is true of the samples, since it holds the accessor's answers.
   prove every finding in report.findings { values.bears_out(finding) }
@@ -134,19 +134,19 @@ pub fn mine<Record, E>(
 
 // The part of `mine` that doesn't need the accessor, with the same claims in terms of the table.
 // Keeping it apart means that it's proved once, and not again for each record type.
-fn report_on(values: Table, options: Options) -> Report {
+fn report_on(values: Table, clocks: Clocks, options: Options) -> Report {
   claim every finding in result.findings {
     values.bears_out(finding) and finding.support >= options.min_support
   }
 
   claim search.propose.calls.size == 1
-  claim every search.propose(_, _, _, _) returned proposed {
+  claim every search.propose(_, _, _, _, _) returned proposed {
     every record: AnyRecord {
       if record.passes(result.findings) { record.passes(proposed) }
     }
   }
 
-  claim every search.propose(_, _, _, _) returned proposed {
+  claim every search.propose(_, _, _, _, _) returned proposed {
     not options.keep_redundant or result.findings == proposed
   }
 
@@ -157,7 +157,7 @@ fn report_on(values: Table, options: Options) -> Report {
 
   groups = values.groups(options.min_support)
   var budget = Budget(options.max_candidates)
-  proposed = search.propose(values, groups, options, edit budget)
+  proposed = search.propose(values, groups, clocks, options, edit budget)
   found = if options.keep_redundant { proposed } else { without_redundant(proposed) }
 
   // What the search works out isn't all proved, so nothing is returned without being tried.

@@ -6,6 +6,7 @@
 
 import big { Integer }
 
+import ./clocks { ClockId }
 import ./divisors { common_divisor, exact_quotient }
 import ./exact_sum { ExactSum }
 import ./findings { Rule, Term }
@@ -14,14 +15,15 @@ import ./findings { Rule, Term }
 type Total = i128 where -(1 << 120) <= it <= 1 << 120
 
 // An integer field's values in the rows that are being searched.
-pub data Series { field: Text, values: List<Int>, total: Total } where values.size > 0
+pub data Series { field: Text, clock: ClockId?, values: List<Int>, total: Total }
+  where values.size > 0
 
-pub fn Series.new(field: Str, take values: List<Int>) -> Series {
+pub fn Series.new(field: Str, clock: ClockId?, take values: List<Int>) -> Series {
   require values.size > 0
   claim result.values.size == (old values).size
 
   total = values.sum(value => i128(value))
-  Series { field, values, total }
+  Series { field, clock, values, total }
 }
 
 // Remembers what it has worked out about positions in one list of Series. That's only done when a

@@ -1,6 +1,9 @@
 // Proposes the rules that each group of a table's rows obeys.
 
+import big { Integer }
+
 import ./budget { Budget }
+import ./clocks { Clocks }
 import ./divisors { exact_quotient }
 import ./findings { Condition, Finding, Rule }
 import ./options { Limit, Options }
@@ -13,6 +16,7 @@ import ./table { Groups, Table }
 pub fn propose(
   table: Table,
   groups: Groups,
+  clocks: Clocks,
   options: Options,
   edit budget: Budget,
 ) -> List<Finding> {
@@ -24,7 +28,7 @@ pub fn propose(
 
   var found = List<Finding>()
   for condition, rows in groups {
-    (single, numbers) = search_single_fields(table, condition, rows, options, edit budget)
+    (single, numbers) = search_single_fields(table, condition, rows, clocks, options, edit budget)
     rules = (single + search_field_sets(numbers, options, edit budget)).sorted_by(
       rule => preference(rule, groups)
     )
@@ -57,6 +61,7 @@ fn search_single_fields(
   table: Table,
   condition: Condition?,
   rows: [Size],
+  clocks: Clocks,
   options: Options,
   edit budget: Budget,
 ) -> (List<Rule>, List<Series>) {
@@ -71,8 +76,8 @@ fn search_single_fields(
 
     match column {
       :integers(values) => {
-        series = Series(field, rows.map(row => values[row]))
-        rules.push(range_of(series))
+        series = Series(field, clocks.of(field), rows.map(row => values[row]))
+        if series.clock is none { rules.push(range_of(series)) }
         numbers.push(series)
       }
       :categories(values) => if categories_of(field, values, rows, options) is some(rule) {
@@ -84,7 +89,7 @@ fn search_single_fields(
   (rules, numbers)
 }
 
-// Returns the orderings and linear relations, trying smaller sets of fields first.
+// Returns the linear relations, gaps and orderings, trying smaller sets of fields first.
 fn search_field_sets(numbers: [Series], options: Options, edit budget: Budget) -> List<Rule> {
   proved require have_same_rows(numbers)
   claim every rule in result { rule is not :one_of(..) }
@@ -102,7 +107,7 @@ fn search_field_sets(numbers: [Series], options: Options, edit budget: Budget) -
 
   var search = SetSearch { max_linear_fields: options.max_linear_fields }
 
-  // Pairs are always tried, for their orderings.
+  // Pairs are always tried, for their gaps and orderings.
   for size in 2..min(max(options.max_linear_fields, 2), numbers.size) + 1 {
     invariant every set: List<Size> {
       if not budget.has_refused and subsets.is_subset(set, numbers.size) and 2 <= set.size < size {
@@ -115,7 +120,7 @@ fn search_field_sets(numbers: [Series], options: Options, edit budget: Budget) -
 
   // If a < b < c, this puts a < c after the two orderings that imply it.
   search.orderings.sort_by(ordering => ordering.total_gap)
-  take search.relations + search.orderings.map(ordering => ordering.rule)
+  take search.relations + take search.gaps + search.orderings.map(ordering => ordering.rule)
 }
 
 // What has been found so far among the integer fields of one group.
@@ -123,9 +128,11 @@ type SetSearch {
   max_linear_fields: Limit,
   finder: RelationFinder = RelationFinder(),
   relations: List<Rule> = [],
+  gaps: List<Rule> = [],
   orderings: List<Ordering> = [],
 }
   claim every rule in @relations { rule is :linear(..) }
+  claim every rule in @gaps { rule is :gap(..) }
   claim every ordering in @orderings { ordering.rule is :ordering(..) }
 
 // Tries each way to choose `size` of the fields, for as long as the budget lasts.
@@ -177,7 +184,9 @@ fn SetSearch.try_set(edit self, numbers: [Series], chosen: [Size]) {
   proved require chosen.size > 0 and subsets.is_subset(chosen, numbers.size)
   proved require have_same_rows(numbers)
 
-  if chosen is [a, b] {
+  // Two fields can only be compared if they move together, or neither moves.
+  if chosen is [a, b] and numbers[a].clock == numbers[b].clock {
+    if numbers[a].clock is not none { @gaps.push(gap_of(numbers[b], numbers[a])) }
     if ordering_of(numbers[a], numbers[b]) is some(found) { @orderings.push(found) }
     if ordering_of(numbers[b], numbers[a]) is some(found) { @orderings.push(found) }
   }
@@ -202,6 +211,30 @@ fn range_of(series: Series) -> Rule {
   }
 
   :range(series.field, low, high)
+}
+
+fn gap_of(series: Series, base: Series) -> Rule {
+  proved require series.values.size == base.values.size
+
+  // They're the narrowest bounds that have all of the differences.
+  claim result is :gap(field, subtracted, least, greatest)
+    and field == series.field
+    and subtracted == base.field
+    and (any row, value in series.values { value - base.values[row] == least.value() })
+    and (any row, value in series.values { value - base.values[row] == greatest.value() })
+    and every row, value in series.values {
+      least.value() <= value - base.values[row] <= greatest.value()
+    }
+
+  first = i128(series.values[0]) - base.values[0]
+  var low = first, high = first
+  for row, value in series.values {
+    difference = i128(value) - base.values[row]
+    low = min(low, difference)
+    high = max(high, difference)
+  }
+
+  :gap(series.field, base.field, Integer.from_i128(low), Integer.from_i128(high))
 }
 
 fn categories_of(field: Str, values: [Text], rows: [Size], options: Options) -> Rule? {
