@@ -3,6 +3,10 @@
 // A weighted sum of fields is constant exactly when its variance is zero, that is, when the weights
 // are a null vector of the fields' covariance matrix. So the samples are read once for each pair of
 // fields, and a larger candidate only costs a small elimination. It's all done in whole numbers.
+//
+// A relation also has to be balanced: the weights of each clock's fields add up to 0. Adding 1 to
+// the covariance of any two fields on one clock adds the square of each such sum to the variance.
+// Neither part can be negative, so the null vectors are then just the balanced relations.
 
 import big { Integer }
 
@@ -29,18 +33,18 @@ pub fn Series.new(field: Str, clock: ClockId?, take values: List<Int>) -> Series
 // Remembers what it has worked out about positions in one list of Series. That's only done when a
 // candidate needs it, so that the cap limits this work too.
 pub type RelationFinder {
-  covariances: Map<(Size, Size), Integer>,
+  entries: Map<(Size, Size), Integer>,
   // How many points some fields have, counted up to a limit.
-  point_counts: Map<(List<Size>, Size), Size>,
+  point_counts: Map<(List<Axis>, Size), Size>,
 }
 
 pub fn RelationFinder.new() -> RelationFinder {
-  RelationFinder { covariances: Map(), point_counts: Map() }
+  RelationFinder { entries: Map(), point_counts: Map() }
 }
 
-// Returns the relation that needs every one of the chosen fields. It's in lowest terms, and its
-// last coefficient is positive. If fewer of them are already related, even by chance, this is none,
-// since any relation among them all then follows from smaller ones. It's also none if the
+// Returns the balanced relation that needs every one of the chosen fields. It's in lowest terms,
+// and its last coefficient is positive. If fewer of them already have one, even by chance, this is
+// none, since any relation among them all then follows from smaller ones. It's also none if the
 // relation rests on too few points.
 pub fn RelationFinder.relation_among(edit self, numbers: [Series], chosen: [Size]) -> Rule? {
   proved require chosen.size > 0 and every at in chosen { at < numbers.size }
@@ -53,7 +57,7 @@ pub fn RelationFinder.relation_among(edit self, numbers: [Series], chosen: [Size
 
     matrix.push(
       chosen[row..].map(
-        b => copy @covariances.get_or_insert_by((a, b), () => covariance(numbers[a], numbers[b]))
+        b => copy @entries.get_or_insert_by((a, b), () => matrix_entry(numbers[a], numbers[b]))
       )
     )
   }
@@ -76,17 +80,44 @@ pub fn RelationFinder.relation_among(edit self, numbers: [Series], chosen: [Size
   :linear(terms, constant.total())
 }
 
-// Whether some related fields have more points than there are fields. A point is one combination of
-// their values. A count can take a pass over the rows, so to let many sets share one, it leaves out
-// the fields that earlier ones decide. The relation always decides the last.
+// One coordinate of a point: the value of the field at `at`, less that of its base if it has one.
+data Axis { at: Size, base: Size? }
+
+spec fn are_among(axes: [Axis], numbers: [Series]) -> Bool {
+  every axis in axes {
+    axis.at < numbers.size and (axis.base else axis.at) < numbers.size
+  }
+}
+
+// A clock's fields are measured from the first that's chosen, so a move doesn't make a new point.
+fn axes_of(numbers: [Series], chosen: [Size]) -> List<Axis> {
+  proved require every at in chosen { at < numbers.size }
+  claim are_among(result, numbers)
+
+  var axes = List<Axis>()
+  for done, at in chosen {
+    clock = numbers[at].clock
+    if clock is none {
+      axes.push(Axis { at, base: none })
+    } else if chosen[..done].first_where(earlier => numbers[earlier].clock == clock) is some(base) {
+      axes.push(Axis { at, base })
+    }
+  }
+
+  axes
+}
+
+// Whether some related fields have more points than there are fields. A count can take a pass over
+// the rows, so to let many sets share one, it leaves out the axes that earlier ones decide. The
+// relation always decides the last.
 fn RelationFinder.has_spare_point(edit self, numbers: [Series], related: [Size]) -> Bool {
   proved require related.size > 0 and every at in related { at < numbers.size }
   proved require have_same_rows(numbers)
 
   enough = related.size + 1
-  var deciding = List<Size>(), points = 1
-  for at in related[..related.size - 1] {
-    wider = deciding + [at]
+  var deciding = List<Axis>(), points = 1
+  for axis in axes_of(numbers, related[..related.size - 1]) {
+    wider = deciding + [axis]
     count = @point_counts.get_or_insert_by(
       (wider, enough),
       () => distinct_rows(numbers, wider, enough).size,
@@ -102,35 +133,50 @@ fn RelationFinder.has_spare_point(edit self, numbers: [Series], related: [Size])
 }
 
 // Returns a row for each different point, until it has as many as the limit.
-fn distinct_rows(numbers: [Series], chosen: [Size], limit: Size) -> List<Size> {
+fn distinct_rows(numbers: [Series], axes: [Axis], limit: Size) -> List<Size> {
   proved require numbers.size > 0 and have_same_rows(numbers)
-  proved require every at in chosen { at < numbers.size }
+  proved require are_among(axes, numbers)
   claim result.size <= limit and every row in result { row < numbers[0].values.size }
   claim every i, row in result {
-    every earlier in result[..i] { not is_same_point(numbers, chosen, earlier, row) }
+    every earlier in result[..i] { not is_same_point(numbers, axes, earlier, row) }
   }
 
   claim result.size == limit or every row in 0..numbers[0].values.size {
-    any found in result { is_same_point(numbers, chosen, found, row) }
+    any found in result { is_same_point(numbers, axes, found, row) }
   }
 
   var rows = List<Size>()
   for row in 0..numbers[0].values.size {
     if rows.size == limit { break }
-    if not rows.any(earlier => is_same_point(numbers, chosen, earlier, row)) { rows.push(row) }
+    if not rows.any(earlier => is_same_point(numbers, axes, earlier, row)) { rows.push(row) }
   }
 
   rows
 }
 
-fn is_same_point(numbers: [Series], chosen: [Size], a: Size, b: Size) -> Bool {
-  proved require every at in chosen { at < numbers.size and max(a, b) < numbers[at].values.size }
+fn is_same_point(numbers: [Series], axes: [Axis], a: Size, b: Size) -> Bool {
+  proved require are_among(axes, numbers)
+  proved require every series in numbers { max(a, b) < series.values.size }
 
-  chosen.all(at => numbers[at].values[a] == numbers[at].values[b])
+  axes.all(axis => {
+    values = numbers[axis.at].values
+    base = axis.base else return values[a] == values[b]
+    i128(values[a]) - numbers[base].values[a] == i128(values[b]) - numbers[base].values[b]
+  })
 }
 
 pub spec fn have_same_rows(numbers: [Series]) -> Bool {
   every series in numbers { series.values.size == numbers[0].values.size }
+}
+
+fn matrix_entry(a: Series, b: Series) -> Integer {
+  proved require a.values.size == b.values.size
+
+  if a.clock is not none and a.clock == b.clock {
+    covariance(a, b).add_int(1)
+  } else {
+    covariance(a, b)
+  }
 }
 
 // The covariance times the square of the number of rows, which makes it a whole number.

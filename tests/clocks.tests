@@ -19,8 +19,7 @@ const dates = Options { clocks: [["issued", "due"]] }
 const dates_and_number = Options { clocks: [["issued", "due"], ["number"]] }
 
 test "a clock's fields get a gap and no ranges, and are only ordered against each other" {
-  expect numbered_invoices()
-      .lines(Options { ..dates_and_number, keep_redundant: true, max_linear_fields: 0 })
+  expect numbered_invoices().lines(Options { ..dates_and_number, keep_redundant: true })
     == ["14 <= due - issued <= 60 (12 samples)", "issued < due (12 samples)"]
 }
 
@@ -44,4 +43,65 @@ test "a category has gaps of its own" {
 
 test "a field on a clock gets no range, even if it's constant" {
   expect twelve(["a"], _ => [7]).lines(Options { clocks: [["a"]], keep_redundant: true }) == []
+}
+
+test "a date that's constant doesn't hide a relation" {
+  is_one_day = each(false, true)
+  sheet = twelve(["issued", "terms", "due"], i => {
+    issued = if is_one_day { 100 } else { 10 * i }
+    [issued, terms[i % 3], issued + terms[i % 3]]
+  })
+
+  expect sheet.lines(Options { ..dates, keep_redundant: true }) == [
+    "due = issued + terms (12 samples)",
+    "14 <= terms <= 60 (12 samples)",
+    "14 <= due - issued <= 60 (12 samples)",
+    "issued < due (12 samples)",
+  ]
+}
+
+fn relations(sheet: Sheet, clocks: List<List<Text>>) -> List<Text> {
+  report = sheet.mine(Options { clocks, keep_redundant: true, max_linear_fields: 4 })
+  report.findings.filter(found => found.rule is :linear(..)).map(found => "{found.rule}")
+}
+
+fn rentals(longest: Int) -> Sheet {
+  twelve(["start", "end", "fee"], i => {
+    days = 1 + i % longest
+    [10 * i, 10 * i + days, 80 * days]
+  })
+}
+
+test "a fee can depend on the time between two dates, but isn't ordered against them" {
+  lines =
+    rentals(4).lines(Options { clocks: [["start", "end"]], keep_redundant: each(false, true) })
+  expect lines.has("fee = 80*end - 80*start (12 samples)")
+  expect not lines.any(line => line.starts_with("start <= fee"))
+}
+
+test "samples that differ only by moves are one point" {
+  expect relations(rentals(3), [["start", "end"]]) == []
+  expect rentals(3).lines().has("fee = 80*end - 80*start (12 samples)")
+}
+
+test "a relation has to be balanced on each clock, and not just over all of them" {
+  sheet = twelve(["a", "b"], i => [i, i + 5])
+  expect sheet.lines(Options { clocks: [["a"], ["b"]] }) == []
+  expect sheet.lines(Options { clocks: [["a"]] }) == ["5 <= b <= 16 (12 samples)"]
+}
+
+test "a relation can span two clocks, and neither one's moves make new points" {
+  longest = each(4, 5)
+  trips = twelve(["left", "km_before", "back", "km_after"], i => {
+    hours = 1 + i % longest
+    [i * i, i * i * i, i * i + hours, i * i * i + 60 * hours]
+  })
+
+  expect relations(trips, [["left", "back"], ["km_before", "km_after"]])
+    == if longest == 5 { ["km_after = km_before + 60*back - 60*left"] } else { [] }
+}
+
+test "a smaller relation that isn't balanced doesn't hide one that is" {
+  sheet = twelve(["issued", "terms", "due"], i => [2 * i, i, 3 * i])
+  expect relations(sheet, dates.clocks) == ["due = issued + terms"]
 }
