@@ -1,5 +1,7 @@
 // What some rules say about a record, arranged so that it's quick to ask what else follows.
 
+import big { Integer }
+
 import ./any_record { AnyRecord }
 import ./equations { Equations }
 import ./exact_sum { ExactSum }
@@ -19,6 +21,8 @@ pub type Facts {
   bounds: Map<Text, Bounds> = Map(),
   // For each field, the fields that are at least as large, and whether they're strictly larger.
   larger: Map<Text, Map<Text, Bool>> = Map(),
+  // For each field, the least that another can exceed it by, which may be negative.
+  margins: Map<Text, Map<Text, Integer>> = Map(),
   equations: Equations = Equations(),
 }
 
@@ -26,6 +30,7 @@ pub spec fn Facts.describe(self, record: AnyRecord) -> Bool {
   are_allowed(@categories, record)
     and are_within(@bounds, record)
     and are_ordered(@larger, record)
+    and have_margins(@margins, record)
     and @equations.describe(record)
 }
 
@@ -52,9 +57,19 @@ spec fn are_ordered(larger: Map<Text, Map<Text, Bool>>, record: AnyRecord) -> Bo
 }
 
 spec fn is_below(record: AnyRecord, left: Str, right: Str, is_strict: Bool) -> Bool {
+  has_margin(record, left, right, if is_strict { 1 } else { 0 })
+}
+
+spec fn have_margins(margins: Map<Text, Map<Text, Integer>>, record: AnyRecord) -> Bool {
+  every left, others in margins {
+    every right, margin in others { has_margin(record, left, right, margin.value()) }
+  }
+}
+
+spec fn has_margin(record: AnyRecord, left: Str, right: Str, margin: Int) -> Bool {
   record.has_integer(left)
     and record.has_integer(right)
-    and record.number(left) + (if is_strict { 1 } else { 0 }) <= record.number(right)
+    and record.number(left) + margin <= record.number(right)
 }
 
 pub fn Facts.new() -> Facts {
@@ -89,7 +104,10 @@ pub fn Facts.assume(edit self, rule: Rule) {
 
       @equations.add(Form.of_equation(terms, constant))
     }
-    :gap(..) => {}
+    :gap(field, base, low, high) => {
+      @assume_margin(base, field, low)
+      @assume_margin(field, base, high.neg())
+    }
   }
 }
 
@@ -99,6 +117,17 @@ pub fn Facts.assume_listed(edit self, field: Str, allowed: Categories) {
   }
 
   @categories.get_or_insert(field, []).push(allowed)
+}
+
+fn Facts.assume_margin(edit self, left: Str, right: Str, margin: Integer) {
+  claim every record: AnyRecord {
+    if (old self).describe(record) and has_margin(record, left, right, margin.value()) {
+      @describe(record)
+    }
+  }
+
+  edit known = @margins.get_or_insert(left, Map()).get_or_insert(right, margin)
+  if margin.compare(known) > 0 { known = margin }
 }
 
 fn Facts.narrow(edit self, field: Str, low: Int, high: Int) {
@@ -127,12 +156,11 @@ pub fn Facts.imply(self, rule: Rule) -> Bool {
       and @make_positive(Form.of_field(1, field, 1 - i128(low)))
       and @make_positive(Form.of_field(-1, field, 1 + i128(high)))
     :ordering(left, right, is_strict) => @have_chain(left, right, is_strict)
-      or (@bounds.has(left)
-        and @bounds.has(right)
-        and @make_positive(Form.of_difference(right, left, if is_strict { 0 } else { 1 })))
+      or @keep_margin(left, right, Integer.from_int(Int(is_strict)))
     :linear(terms, constant) => terms.all(term => @bounds.has(term.field))
       and @equations.cancel(Form.of_equation(terms, constant))
-    :gap(..) => false
+    :gap(field, base, low, high) =>
+      @keep_margin(base, field, low) and @keep_margin(field, base, high.neg())
   }
 }
 
@@ -166,6 +194,19 @@ fn Facts.have_chain(self, left: Str, right: Str, must_be_strict: Bool) -> Bool {
       and above_middle.get(right) is some(is_second_strict)
       and (is_first_strict or is_second_strict or not must_be_strict)
   )
+}
+
+// Whether left + margin <= right.
+fn Facts.keep_margin(self, left: Str, right: Str, margin: Integer) -> Bool {
+  claim every record: AnyRecord {
+    if result and @describe(record) { has_margin(record, left, right, margin.value()) }
+  }
+
+  if @margins.get(left)?.get(right) is some(known) and known.compare(margin) >= 0 { return true }
+
+  @bounds.has(left)
+    and @bounds.has(right)
+    and @make_positive(Form.of_difference(right, left, margin.neg().add_int(1)))
 }
 
 // Tries the bounds on the form as it is, after using all of the equations, and after using just

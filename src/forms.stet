@@ -21,12 +21,16 @@ pub fn Form.of_field(sign: Int, field: Str, offset: i128) -> Form {
   }
 }
 
-pub fn Form.of_difference(left: Str, right: Str, offset: Int) -> Form {
+pub fn Form.of_difference(left: Str, right: Str, offset: Integer) -> Form {
   claim every record: AnyRecord {
-    result.at(record) == record.number(left) - record.number(right) + offset
+    result.at(record) == record.number(left) - record.number(right) + offset.value()
   }
 
-  var form = Form.of_field(1, left, offset)
+  var form = Form {
+    terms: [Term { coefficient: Integer.from_int(1), field: left }],
+    constant: offset,
+  }
+
   form.add_term(Integer.from_int(-1), right)
   form
 }

@@ -22,11 +22,12 @@ pub fn without_redundant(findings: [Finding]) -> List<Finding> {
     }
 
     pruner.turn_to(finding.condition)
-    if not pruner.local.imply(finding.rule) {
-      kept.push(finding)
-      pruner.remember(finding.rule)
-    }
+    is_new = not pruner.local.imply(finding.rule)
+    if is_new { kept.push(finding) }
 
+    // Even a dropped gap is handed down, since a smaller category's own relations can hide the way
+    // that it followed.
+    if is_new or finding.rule is :gap(..) { pruner.remember(finding.rule) }
     pruner.assume(finding.rule)
   }
 
@@ -38,13 +39,13 @@ type Pruner {
   condition: Condition? = none,
   local: Facts = Facts(),
   general: Facts = Facts(),
-  kept: Map<Condition, KeptRules> = Map(),
+  by_category: Map<Condition, OwnRules> = Map(),
 }
 
 // One category's rules, ready to be assumed for each category within it.
-type KeptRules { lists: List<(Text, Categories)> = [], others: List<Rule> = [] }
+type OwnRules { lists: List<(Text, Categories)> = [], others: List<Rule> = [] }
 
-spec fn KeptRules.describe(self, record: AnyRecord) -> Bool {
+spec fn OwnRules.describe(self, record: AnyRecord) -> Bool {
   (every list in @lists { is_listed(record, list.0, list.1) })
     and every rule in @others { record.obeys(rule) }
 }
@@ -52,7 +53,7 @@ spec fn KeptRules.describe(self, record: AnyRecord) -> Bool {
 spec fn Pruner.describes(self, record: AnyRecord) -> Bool {
   @general.describe(record)
     and (not record.meets(@condition) or @local.describe(record))
-    and every condition, rules in @kept {
+    and every condition, rules in @by_category {
       if record.meets(condition) { rules.describe(record) }
     }
 }
@@ -76,7 +77,7 @@ fn Pruner.remember(edit self, rule: Rule) {
   }
 
   condition = @condition else return
-  edit rules = @kept.get_or_insert(condition, KeptRules {})
+  edit rules = @by_category.get_or_insert(condition, OwnRules {})
   match rule {
     :one_of(field, allowed) => rules.lists.push((field, Frozen.of(allowed)))
     else => rules.others.push(rule)
@@ -92,7 +93,7 @@ fn Pruner.assume(edit self, rule: Rule) {
   }
 
   @local.assume(rule)
-  if only_category(rule) is some(implied) and @kept.get(implied) is some(rules) {
+  if only_category(rule) is some(implied) and @by_category.get(implied) is some(rules) {
     for (field, allowed) in rules.lists { @local.assume_listed(field, allowed) }
     for inherited in rules.others { @local.assume(inherited) }
   }

@@ -1,8 +1,9 @@
 // What's found of the fields on a clock.
 
-import miner { Options }
+import json
+import miner { Finding, Options, Value }
 
-import ./rows { row_of }
+import ./rows { labeled, row_of }
 import ./sheets { Sheet, two_vendors }
 
 fn twelve(fields: List<Text>, make: fn(Int) -> List<Int>) -> Sheet {
@@ -24,10 +25,10 @@ test "a clock's fields get a gap and no ranges, and are only ordered against eac
 }
 
 test "a gap belongs to its pair's candidate" {
-  (cap, gaps) = each((3, 0), (4, 1))
-  report = numbered_invoices().mine(Options { ..dates_and_number, max_candidates: cap })
-  expect report.findings.count(finding => finding.rule is :gap(..)) == gaps
-  expect not report.is_complete
+  options = Options { ..dates_and_number, max_candidates: each(3, 4) }
+  expect not numbered_invoices().mine(options).is_complete
+  expect numbered_invoices().lines(options)
+    == if options.max_candidates == 4 { ["14 <= due - issued <= 60 (12 samples)"] } else { [] }
 }
 
 test "a category has gaps of its own" {
@@ -104,4 +105,70 @@ test "a relation can span two clocks, and neither one's moves make new points" {
 test "a smaller relation that isn't balanced doesn't hide one that is" {
   sheet = twelve(["issued", "terms", "due"], i => [2 * i, i, 3 * i])
   expect relations(sheet, dates.clocks) == ["due = issued + terms"]
+}
+
+test "a later invoice is judged by its terms alone" {
+  found = "14 <= due - issued <= 60 (12 samples)"
+  sheet = numbered_invoices()
+  expect sheet.lines(dates_and_number) == [found]
+  expect sheet.mine(dates_and_number).candidates_tried == 7
+  expect sheet.broken_by(row_of([400, 430, 9000]), dates_and_number) == []
+
+  due = each(Value.integer(461), Value.category("soon"))
+  expect sheet.broken_by([:integer(400), due, :integer(9000)], dates_and_number) == [found]
+}
+
+test "the field that's named first is subtracted" {
+  sheet = twelve(["due", "issued", "number"], i => [10 * i + terms[i % 3], 10 * i, 500 + i])
+  expect sheet.lines(dates_and_number) == ["-60 <= issued - due <= -14 (12 samples)"]
+}
+
+test "a relation between two fields makes their gap redundant, however their clock is written" {
+  options = each(Options { clocks: [["a", "b"]] }, Options { clocks: [["b", "a", "b"], []] })
+  expect twelve(["a", "b"], i => [i, i + 5]).lines(options) == ["b = a + 5 (12 samples)"]
+}
+
+test "a gap that ends at 0 makes a loose ordering redundant" {
+  options = Options { clocks: [["a", "b"]] }
+  expect twelve(["a", "b"], i => [i, i + i % 2]).lines(options) == ["0 <= b - a <= 1 (12 samples)"]
+  expect twelve(["a", "b"], i => [i, i - i % 2]).lines(options) == ["-1 <= b - a <= 0 (12 samples)"]
+}
+
+test "a category doesn't repeat the gap of all the samples" {
+  (max_linear_fields, rule) = each((3, "due = issued + 30"), (0, "due - issued = 30"))
+  expect two_vendors().lines(Options { ..dates, max_linear_fields }) == [
+    `vendor is one of "A", "B" (20 samples)`,
+    "14 <= due - issued <= 60 (20 samples)",
+    "when vendor is \"A\": {rule} (10 samples)",
+  ]
+}
+
+test "a category doesn't repeat the gap of one that contains it" {
+  offices = [("FR", "Paris", 60), ("FR", "Lyon", 30), ("US", "Reno", 90)]
+  sheet = Sheet {
+    fields: ["country", "city", "issued", "due"],
+    rows: offices.flat_map(((country, city, longest)) => List.filled_by(10, day => {
+      labeled(country, []) + labeled(city, [day, day + [14, longest][day % 2]])
+    })),
+  }
+
+  expect sheet.lines(dates).filter(line => line.contains("due")) == [
+    "14 <= due - issued <= 90 (30 samples)",
+    `when country is "FR": 14 <= due - issued <= 60 (20 samples)`,
+    `when city is "Lyon": 14 <= due - issued <= 30 (10 samples)`,
+  ]
+}
+
+test "a gap can be wider than an Int" {
+  sheet = Sheet {
+    fields: ["a", "b"],
+    rows: [0, 1].map(n => row_of([Int.min_value() + n, Int.max_value()])),
+  }
+
+  options = Options { clocks: [["a", "b"]], min_support: 2 }
+  found = "18446744073709551614 <= b - a <= 18446744073709551615 (2 samples)"
+  expect sheet.lines(options) == [found] and sheet.broken_by(row_of([1, 0]), options) == [found]
+
+  findings = sheet.mine(options).findings
+  expect json.decode_strict<List<Finding>>(json.encode(findings)) == findings
 }
