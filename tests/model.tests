@@ -2,7 +2,7 @@
 
 import miner { Options }
 
-import ./rows { Row, cell, mine_rows, row_of }
+import ./rows { Row, cell, field_name, row_of }
 
 type Label = red | green | blue
 type Small = Int where 0 <= it <= 3
@@ -17,6 +17,29 @@ fn Sample.row(self) -> Row {
 
 type Vector = [Int; 3]
 
+type ClockName = date | counter
+
+// The clock that each of the three numbers is on.
+type Clocks = [ClockName?; 3]
+
+// What moving a clock by 1 adds to each number.
+fn step_of(clocks: Clocks, name: ClockName) -> Vector {
+  [Int(clocks[0] == name), Int(clocks[1] == name), Int(clocks[2] == name)]
+}
+
+fn is_balanced(weights: Vector, clocks: Clocks) -> Bool {
+  ClockName.all.all(name => [0, 1, 2].sum(axis => weights[axis] * step_of(clocks, name)[axis]) == 0)
+}
+
+// Moves leave just the numbers that are on no clock, and the differences within each clock.
+fn Sample.point(self, axes: [Int], clocks: Clocks) -> List<Int> {
+  axes.flat_map(i => if clocks[i] is not none {
+    axes.filter(j => clocks[j] == clocks[i]).map(j => @numbers[i] - @numbers[j])
+  } else {
+    [Int(@numbers[i])]
+  })
+}
+
 fn cross(u: Vector, v: Vector) -> Vector {
   [u[1] * v[2] - u[2] * v[1], u[2] * v[0] - u[0] * v[2], u[0] * v[1] - u[1] * v[0]]
 }
@@ -26,9 +49,10 @@ fn Sample.weighed(self, weights: Vector) -> Int {
 }
 
 // In three dimensions, every relation is a sum of ones whose weights are the cross product of two
-// axes or two steps between samples.
-fn constant_weights(group: [Sample]) -> Set<Vector> {
+// axes, moves or steps between samples.
+fn constant_weights(group: [Sample], clocks: Clocks) -> Set<Vector> {
   var directions: List<Vector> = [[1, 0, 0], [0, 1, 0], [0, 0, 1]]
+  for name in ClockName.all { directions.push(step_of(clocks, name)) }
   for sample in group {
     (to, from) = (sample.numbers, group[0].numbers)
     directions.push([to[0] - from[0], to[1] - from[1], to[2] - from[2]])
@@ -40,14 +64,15 @@ fn constant_weights(group: [Sample]) -> Set<Vector> {
 
 fn weighted_axes(weights: Vector) -> List<Int> { [0, 1, 2].filter(axis => weights[axis] != 0) }
 
-// A relation has to need all of its fields, and have weights of one size or more points than
-// fields.
-fn reported_weights(group: [Sample]) -> Set<Vector> {
-  constant = constant_weights(group).filter(weights => weights != [0, 0, 0])
+// A relation has to be balanced, need all of its fields, and have weights of one size or more
+// points than fields.
+fn reported_weights(group: [Sample], clocks: Clocks) -> Set<Vector> {
+  constant = constant_weights(group, clocks)
+    .filter(weights => weights != [0, 0, 0] and is_balanced(weights, clocks))
   related = Set.of(constant.keys().map(weighted_axes))
   constant.filter(weights => {
     axes = weighted_axes(weights)
-    points = Set.of(group.map(sample => axes.map(axis => sample.numbers[axis])))
+    points = Set.of(group.map(sample => sample.point(axes, clocks)))
     is_plain = axes.all(axis => weights[axis].abs() == weights[axes[0]].abs())
     (is_plain or points.size > axes.size)
       and not related.any(fewer => fewer.size < axes.size and fewer.all(axis => axes.has(axis)))
@@ -60,32 +85,45 @@ fn is_expected(label: Label, seen: [Label], copies: Int) -> Bool {
     or (seen.size >= 2 and seen.all(one => copies * seen.count(other => other == one) == 1))
 }
 
-// Whether a record obeys every list, range, ordering and relation that all of the group does.
-fn fits(record: Sample, group: [Sample], copies: Int) -> Bool {
+// Whether a record obeys every list, range, gap, ordering and relation that all of the group does.
+fn fits(record: Sample, group: [Sample], copies: Int, clocks: Clocks) -> Bool {
   if not is_expected(record.first, group.map(sample => sample.first), copies) { return false }
   if not is_expected(record.second, group.map(sample => sample.second), copies) { return false }
 
   for i, n in record.numbers {
-    if group.all(sample => sample.numbers[i] < n) { return false }
-    if group.all(sample => sample.numbers[i] > n) { return false }
+    if clocks[i] is none and group.all(sample => sample.numbers[i] < n) { return false }
+    if clocks[i] is none and group.all(sample => sample.numbers[i] > n) { return false }
 
     for j, m in record.numbers {
+      if clocks[i] != clocks[j] { continue }
+      if clocks[i] is not none
+          and group.all(sample => sample.numbers[i] - sample.numbers[j] < n - m) {
+        return false
+      }
+
       if n >= m and group.all(sample => sample.numbers[i] < sample.numbers[j]) { return false }
       if n > m and group.all(sample => sample.numbers[i] <= sample.numbers[j]) { return false }
     }
   }
 
-  reported_weights(group).all(weights => record.weighed(weights) == group[0].weighed(weights))
+  reported_weights(group, clocks)
+    .all(weights => record.weighed(weights) == group[0].weighed(weights))
 }
 
-fn is_usual(record: Sample, samples: [Sample], min_support: Int, copies: Int) -> Bool {
+fn is_usual(
+  record: Sample,
+  samples: [Sample],
+  min_support: Int,
+  copies: Int,
+  clocks: Clocks,
+) -> Bool {
   groups = [
     copy samples,
     samples.filter(sample => sample.first == record.first),
     samples.filter(sample => sample.second == record.second),
   ]
 
-  groups.all(group => group.size < min_support or fits(record, group, copies))
+  groups.all(group => group.size < min_support or fits(record, group, copies, clocks))
 }
 
 fn every_record() -> List<Sample> {
@@ -105,14 +143,20 @@ fn every_record() -> List<Sample> {
 test "the findings flag just the records that break a rule of the samples" (
   samples: Samples,
   min_support: Threshold,
+  some_clocks: Clocks,
 ) {
   set_time_limit(120s)
   copies = each(1, 100)
   rows = samples.flat_map(sample => List.filled(copies, sample.row()))
-  findings = mine_rows(rows, Options { min_support: min_support * copies }).findings
+  clocks: Clocks = if each(false, true) { some_clocks } else { [none, none, none] }
+  lists =
+    ClockName.all.map(name => [0, 1, 2].filter(i => clocks[i] == name).map(i => field_name(2 + i)))
+  options = Options { min_support: min_support * copies, clocks: lists }
+  fields = List.filled_by(5, field_name)
+  findings = miner.mine(rows, fields, cell, options).findings
   for record in every_record() {
     row = record.row()
     passes = findings.all(finding => finding.check(row, cell) != :broken)
-    expect passes == is_usual(record, samples, min_support, copies)
+    expect passes == is_usual(record, samples, min_support, copies, clocks)
   }
 }

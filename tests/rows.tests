@@ -7,7 +7,14 @@ pub type Row = List<Value>
 
 pub fn field_name(column: Int) -> Text { "{Char(u8('a' + column))}" }
 
-pub fn cell(row: Row, field: Str) -> Value { row[Int(field[0] - 'a')] }
+pub fn column_of(field: Str) -> Int { field[0] - 'a' }
+
+pub fn cell(row: Row, field: Str) -> Value { row[column_of(field)] }
+
+pub fn number(row: Row, field: Str) -> Int {
+  :integer(n) = cell(row, field) else panic("{field} is a field of integers")
+  n
+}
 
 pub fn row_of(numbers: [Int]) -> Row { numbers.map(n => Value.integer(n)) }
 

@@ -4,15 +4,12 @@
 import big { Integer, Nat }
 import miner { Condition, Options, Rule, Term }
 
-import ./rows { Row, cell, field_name, mine_rows }
-import ./tables { repetitive_trial_for, trial_for }
+import ./rows { Row, cell, field_name, gap, mine_rows, number }
+import ./tables { Trial, repetitive_trial_for, trial_for }
 
-data Group { condition: Condition?, rows: List<Row> }
+data Group { condition: Condition?, rows: List<Row>, clocks: List<List<Text>> }
 
-fn number(row: Row, field: Str) -> Int {
-  :integer(n) = cell(row, field) else panic("{field} is a field of integers")
-  n
-}
+fn Group.is_on_a_clock(self, field: Str) -> Bool { @clocks.any(clock => clock.has(field)) }
 
 fn Group.integer_fields(self) -> List<Text> {
   List.filled_by(@rows[0].size, field_name).filter(field => cell(@rows[0], field) is :integer(_))
@@ -29,17 +26,19 @@ fn Group.categories(self, field: Str) -> Set<Text> {
 }
 
 // The largest come first. Ties go by field, and then by category.
-fn groups_of(rows: [Row], min_support: Int) -> List<Group> {
-  whole = Group { condition: none, rows }
+fn groups_of(rows: [Row], options: Options) -> List<Group> {
+  whole = Group { condition: none, rows, clocks: options.clocks }
   var groups: List<Group> = [whole]
   for field in whole.category_fields() {
     for category in whole.categories(field).keys().sorted() {
       members = rows.filter(row => cell(row, field) == :category(category))
-      groups.push(Group { condition: Condition { field, category }, rows: members })
+      groups.push(Group { ..whole, condition: Condition { field, category }, rows: members })
     }
   }
 
-  groups.filter(group => group.rows.size >= min_support).sorted_by(group => -group.rows.size)
+  groups
+    .filter(group => group.rows.size >= options.min_support)
+    .sorted_by(group => -group.rows.size)
 }
 
 // Everything but the linear relations.
@@ -55,8 +54,15 @@ fn Group.simple_rules(self, max_categories: Int) -> List<Rule> {
 
   for left in @integer_fields() {
     values = @rows.map(row => number(row, left)).sorted()
-    rules.push(:range(left, values[0], values[values.size - 1]))
+    if not @is_on_a_clock(left) { rules.push(:range(left, values[0], values[values.size - 1])) }
     for right in @integer_fields() {
+      share_a_clock = @clocks.any(clock => clock.has(left) and clock.has(right))
+      if share_a_clock and left < right {
+        gaps = @rows.map(row => i128(number(row, right)) - number(row, left)).sorted()
+        rules.push(gap(right, left, gaps[0], gaps[gaps.size - 1]))
+      }
+
+      if not share_a_clock and (@is_on_a_clock(left) or @is_on_a_clock(right)) { continue }
       if left != right and @rows.all(row => number(row, left) <= number(row, right)) {
         is_strict = @rows.all(row => number(row, left) < number(row, right))
         rules.push(:ordering(left, right, is_strict))
@@ -72,10 +78,17 @@ fn subsets_of(fields: [Text]) -> List<List<Text>> {
   subsets_of(fields[..fields.size - 1]).flat_map(subset => [subset, subset + [last]])
 }
 
-// Returns the first row, and each that doesn't lie in the flat space that those before it span.
+// The flat space that some rows and all of their moves lie in. `rows` has enough to span it.
+data Span { rows: List<Row>, dimensions: Size }
+
 // It's schoolbook elimination on the rows themselves, where the miner uses their covariances.
-fn spanning_rows(rows: [Row], fields: [Text]) -> List<Row> {
+fn span_of(rows: [Row], fields: [Text], clocks: [List<Text>]) -> Span {
   var spanning: List<Row> = [rows[0]], directions = List<(Size, List<Integer>)>()
+  for clock in clocks {
+    pivot = fields.find_where(field => clock.has(field)) else continue
+    directions.push((pivot, fields.map(field => Integer.from_int(Int(clock.has(field))))))
+  }
+
   for row in rows {
     var step =
       fields.map(field => Integer.from_int(number(row, field)).sub_int(number(rows[0], field)))
@@ -92,14 +105,15 @@ fn spanning_rows(rows: [Row], fields: [Text]) -> List<Row> {
     }
   }
 
-  spanning
+  Span { rows: spanning, dimensions: directions.size }
 }
 
 // The sets of fields that are related, but wouldn't be without any one of them.
 fn Group.related_sets(self, max_fields: Int) -> Set<List<Text>> {
-  rows = spanning_rows(@rows, @integer_fields())
-  related = subsets_of(@integer_fields())
-    .filter(fields => fields.size <= max_fields and spanning_rows(rows, fields).size <= fields.size)
+  rows = span_of(@rows, @integer_fields(), @clocks).rows
+  related = subsets_of(@integer_fields()).filter(
+    fields => fields.size <= max_fields and span_of(rows, fields, @clocks).dimensions < fields.size
+  )
 
   Set.of(
     related.filter(
@@ -111,21 +125,30 @@ fn Group.related_sets(self, max_fields: Int) -> Set<List<Text>> {
   )
 }
 
-// Whether related fields have too few points, and no way of just adding and subtracting them all
-// gives a constant.
+// A row's values, moved so that the least of these fields on each clock is 0.
+fn Group.point(self, row: Row, fields: [Text]) -> List<i128> {
+  fields.map(field => {
+    together = fields.filter(other => @clocks.any(clock => clock.has(field) and clock.has(other)))
+    i128(number(row, field)) - (together.map(other => number(row, other)).min() else 0)
+  })
+}
+
+// Whether related fields have too few points, and no balanced way of just adding and subtracting
+// them all gives a constant.
 fn Group.is_chance(self, fields: [Text]) -> Bool {
-  points = Set.of(@rows.map(row => fields.map(field => number(row, field)))).keys()
+  points = Set.of(@rows.map(row => @point(row, fields))).keys()
   points.size <= fields.size and not subsets_of(fields).any(subtracted => {
     totals = points.map(point => {
       List
-        .filled_by(
-          fields.size,
-          at => i128(point[at]) * if subtracted.has(fields[at]) { -1 } else { 1 },
-        )
+        .filled_by(fields.size, at => point[at] * if subtracted.has(fields[at]) { -1 } else { 1 })
         .sum()
     })
 
     totals.all(total => total == totals[0])
+      and @clocks.all(
+        clock => 2 * subtracted.count(field => clock.has(field))
+          == fields.count(field => clock.has(field))
+      )
   })
 }
 
@@ -134,6 +157,15 @@ fn Group.expect_relation(self, terms: [Term], constant: Integer) {
   var divisor = Nat.zero()
   for term in terms { divisor = divisor.gcd(term.coefficient.magnitude) }
   expect divisor == Nat.from_u64(1) and terms[terms.size - 1].coefficient.sign() > 0
+
+  for clock in @clocks {
+    var balance = Integer.from_int(0)
+    for term in terms.filter(term => clock.has(term.field)) {
+      balance = balance.add(term.coefficient)
+    }
+
+    expect balance.is_zero()
+  }
 
   for row in @rows {
     var rest = constant
@@ -146,12 +178,26 @@ fn Group.expect_relation(self, terms: [Term], constant: Integer) {
 }
 
 test "the search proposes just the rules that each group obeys" (seed: u32) {
+  expect_proposals(if each(false, true) { repetitive_trial_for(seed) } else { trial_for(seed) })
+}
+
+test "with clocks, it proposes just those that no move can break" (seed: u32) {
   trial = if each(false, true) { repetitive_trial_for(seed) } else { trial_for(seed) }
+  expect_proposals(trial.with_clocks(seed))
+}
+
+fn expect_proposals(trial: Trial) {
   options = Options { ..trial.options, keep_redundant: true }
   findings = mine_rows(trial.rows, options).findings
-  groups = groups_of(trial.rows, options.min_support)
+  groups = groups_of(trial.rows, options)
+
+  // Clocks can leave a group with no findings. The loop below sees that none is missing.
   expect findings.chunks_by(finding => finding.condition).map(run => run[0].condition)
-    == groups.map(group => group.condition)
+    == groups
+      .map(group => group.condition)
+      .filter(
+        given => options.clocks.is_empty() or findings.any(finding => finding.condition == given)
+      )
 
   for group in groups {
     var simple = List<Rule>(), related = List<List<Text>>()
@@ -173,9 +219,9 @@ test "the search proposes just the rules that each group obeys" (seed: u32) {
 }
 
 test "the search counts one candidate for each set of fields in each group" (seed: u32) {
-  trial = trial_for(seed)
+  trial = each(trial_for(seed), trial_for(seed).with_clocks(seed))
   widest = max(trial.options.max_linear_fields, 2)
-  expected = groups_of(trial.rows, trial.options.min_support).sum(
+  expected = groups_of(trial.rows, trial.options).sum(
     group => group.category_fields().size
       + subsets_of(group.integer_fields()).count(fields => 1 <= fields.size <= widest)
   )

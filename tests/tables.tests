@@ -3,7 +3,7 @@
 import miner { Options, Value }
 import random { Rng }
 
-import ./rows { Row }
+import ./rows { Row, cell, column_of, field_name, number }
 
 pub data Trial { rows: List<Row>, options: Options }
 
@@ -44,6 +44,30 @@ pub fn repetitive_trial_for(seed: u32) -> Trial {
   }
 
   trial
+}
+
+// Puts most of the integer fields on up to three clocks.
+pub fn Trial.with_clocks(self, seed: u32) -> Trial {
+  var rng = random.new(seed +% 2), rows = @rows
+  var clocks = List.filled(1 + rng.below(3), List<Text>())
+  for field in List.filled_by(rows[0].size, field_name) {
+    if cell(rows[0], field) is :integer(_) and rng.chance(0.75) {
+      clocks[rng.below(clocks.size)].push(field)
+    }
+  }
+
+  // Adding one of a clock's fields to the rest makes balanced relations of any that they were in.
+  for edit clock in clocks {
+    rng.shuffle(edit clock)
+    if clock.is_empty() or rng.chance(0.3) { continue }
+    for edit row in rows {
+      for field in clock[1..] {
+        row[column_of(field)] = :integer(number(row, field) +% number(row, clock[0]))
+      }
+    }
+  }
+
+  Trial { rows, options: Options { ..@options, clocks } }
 }
 
 fn pick(edit rng: Rng, choices: [Int]) -> Int { choices[rng.below(choices.size)] }
