@@ -2,10 +2,10 @@
 
 import json
 import miner { Options }
-import random { Rng }
+import random
 
 import ./rows { Row, cell, mine_rows, row_of }
-import ./tables { repetitive_trial_for, trial_for }
+import ./tables { nearly_a_sample, repetitive_trial_for, trial_for }
 
 type Label = red | green | blue
 type Few = Int where 0 <= it <= 5
@@ -60,7 +60,8 @@ test "shuffling the samples changes nothing" (samples: Samples, settings: Settin
 }
 
 test "shuffling a larger table changes nothing, wherever the cap stops the search" (seed: u32) {
-  trial = if each(false, true) { repetitive_trial_for(seed) } else { trial_for(seed) }
+  var trial = if each(false, true) { repetitive_trial_for(seed) } else { trial_for(seed) }
+  if each(false, true) { trial = trial.with_clocks(seed) }
   var rows = copy trial.rows, rng = random.new(seed)
   rng.shuffle(edit rows)
   options = Options {
@@ -83,24 +84,9 @@ test "a report is complete just when its cap was enough" (samples: Samples, sett
   if capped.is_complete { expect capped == full }
 }
 
-// One sample with a few of another's values, or with numbers that are off by one.
-fn nearly_a_sample(edit rng: Rng, rows: [Row]) -> Row {
-  other = rows[rng.below(rows.size)]
-  var row = rows[rng.below(rows.size)]
-  for _ in 0..1 + rng.below(3) {
-    at = rng.below(row.size)
-    row[at] = if row[at] is :integer(n) and rng.chance(0.5) {
-      :integer(n +% rng.between(-1, 1))
-    } else {
-      other[at]
-    }
-  }
-
-  row
-}
-
 test "dropping what's redundant doesn't change which records are flagged" (seed: u32) {
-  trial = if each(false, true) { repetitive_trial_for(seed) } else { trial_for(seed) }
+  var trial = if each(false, true) { repetitive_trial_for(seed) } else { trial_for(seed) }
+  if each(false, true) { trial = trial.with_clocks(seed) }
   kept = mine_rows(trial.rows, trial.options).findings
   all = mine_rows(trial.rows, Options { ..trial.options, keep_redundant: true }).findings
   expect kept == all.filter(finding => kept.has(finding))

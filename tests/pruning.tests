@@ -176,7 +176,7 @@ fn container_of(finding: Finding) -> Condition? {
 }
 
 test "no rule is kept both for a category and for one that it's found to lie within" (seed: u32) {
-  trial = trial_for(seed)
+  trial = each(trial_for(seed), trial_for(seed).with_clocks(seed))
   found = mine_rows(trial.rows, trial.options).findings
   all = mine_rows(trial.rows, Options { ..trial.options, keep_redundant: true }).findings
   for link in all {
@@ -190,6 +190,49 @@ test "no rule is kept both for a category and for one that it's found to lie wit
       expect names_a_twin or not own_rules.has(finding.rule)
     }
   }
+}
+
+test "no ordering is kept on a clock, and no gap whose two fields are related" (seed: u32) {
+  trial = trial_for(seed).with_clocks(seed)
+  all = mine_rows(trial.rows, Options { ..trial.options, keep_redundant: true }).findings
+  for finding in mine_rows(trial.rows, trial.options).findings {
+    match finding.rule {
+      :ordering(left, _, _) => expect not trial.options.clocks.any(clock => clock.has(left))
+      :gap(field, base, _, _) => expect not all.any(
+        other => other.condition == finding.condition
+          and other.rule is :linear(terms, _)
+          and terms.map(term => term.field) == [base, field]
+      )
+      else => {}
+    }
+  }
+}
+
+test "no gap is kept that an earlier group around its own has, dropped or not" (seed: u32) {
+  trial = trial_for(seed).with_clocks(seed)
+  found = mine_rows(trial.rows, trial.options).findings
+  all = mine_rows(trial.rows, Options { ..trial.options, keep_redundant: true }).findings
+  for at, finding in all {
+    if finding.rule is not :gap(..) or not found.has(finding) { continue }
+    containers = all.filter(link => link.condition == finding.condition).filter_map(container_of)
+    for same in all[..at].filter(earlier => earlier.rule == finding.rule) {
+      expect same.condition is some(other) and not containers.has(other)
+    }
+  }
+}
+
+// In "outer", the gap h - f follows from h = g + 5, g = f + e and the range of e. In "inner", e is
+// also the sum of two fields with wide ranges, which hides that.
+test "a category's gap is dropped if it's the same as one that its container dropped" {
+  rows = List.filled_by(40, n => {
+    (wide, days, start) = (n * n % 17, n % 2, n * n * n % 23)
+    (label, rest) = if n < 20 { ("inner", days - wide) } else { ("other", n * 7 % 13) }
+    labeled("outer", []) + labeled(label, [wide, rest, days, start, start + days, start + days + 5])
+  })
+
+  odd_row = labeled("odd", []) + labeled("odd", [0, 0, 0, 0, 50, 99])
+  found = statements(mine_rows(rows + [odd_row], Options { clocks: [["f", "g", "h"]] }))
+  expect found.filter(line => line.contains("h - f")) == ["5 <= h - f <= 99"]
 }
 
 // The fields that a chain of orderings leads up to, each with whether it has a strict link.

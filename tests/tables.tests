@@ -70,6 +70,22 @@ pub fn Trial.with_clocks(self, seed: u32) -> Trial {
   Trial { rows, options: Options { ..@options, clocks } }
 }
 
+// One sample with a few of another's values, or with numbers that are off by one.
+pub fn nearly_a_sample(edit rng: Rng, rows: [Row]) -> Row {
+  other = rows[rng.below(rows.size)]
+  var row = rows[rng.below(rows.size)]
+  for _ in 0..1 + rng.below(3) {
+    at = rng.below(row.size)
+    row[at] = if row[at] is :integer(n) and rng.chance(0.5) {
+      :integer(n +% rng.between(-1, 1))
+    } else {
+      other[at]
+    }
+  }
+
+  row
+}
+
 fn pick(edit rng: Rng, choices: [Int]) -> Int { choices[rng.below(choices.size)] }
 
 // Half of the later fields merge an earlier one's categories, as countries do cities.

@@ -1,0 +1,75 @@
+// Moves make no difference, on generated tables with any Ints and any options.
+
+import json
+import miner { Options }
+import random { Rng }
+
+import ./rows { Row, cell, column_of, mine_rows, number }
+import ./tables { Trial, nearly_a_sample, repetitive_trial_for, trial_for }
+
+fn clocked_trial_for(seed: u32, is_repetitive: Bool) -> Trial {
+  (if is_repetitive { repetitive_trial_for(seed) } else { trial_for(seed) }).with_clocks(seed)
+}
+
+// Moves each clock by an amount of its own, which is often as far as an Int can go.
+fn moved(edit rng: Rng, row: Row, clocks: [List<Text>]) -> Row {
+  var after = row
+  for clock in clocks {
+    values = clock.map(field => i128(number(row, field))).sorted()
+    if values.is_empty() { continue }
+
+    least = Int.min_value() - values[0]
+    most = Int.max_value() - values[values.size - 1]
+    amount = [least, most, max(least, -rng.below(1000)), min(most, rng.below(1000))][rng.below(4)]
+    for field in clock {
+      after[column_of(field)] = :integer(Int(amount + number(row, field)))
+    }
+  }
+
+  after
+}
+
+test "moving each sample by its own amount changes nothing in the report" (seed: u32) {
+  trial = clocked_trial_for(seed, each(false, true))
+  var rng = random.new(seed)
+  options = Options {
+    ..trial.options,
+    max_candidates: each(rng.below(200), Int.max_value()),
+    keep_redundant: each(false, true),
+  }
+
+  before = mine_rows(trial.rows, options)
+  after = mine_rows(trial.rows.map(row => moved(edit rng, row, options.clocks)), options)
+  expect after == before and json.encode(after.findings) == json.encode(before.findings)
+}
+
+test "moving a record changes no verdict, and no sample is flagged" (seed: u32) {
+  trial = clocked_trial_for(seed, each(false, true))
+  findings = mine_rows(trial.rows, Options { ..trial.options, keep_redundant: true }).findings
+  for row in trial.rows { expect miner.violations(findings, row, cell).is_empty() }
+
+  var rng = random.new(seed)
+  for _ in 0..20 {
+    before = nearly_a_sample(edit rng, trial.rows)
+    after = moved(edit rng, before, trial.options.clocks)
+    for finding in findings {
+      expect finding.check(after, cell) == finding.check(before, cell)
+    }
+  }
+}
+
+test "reordering the clocks, repeating names and adding an empty one changes nothing" (seed: u32) {
+  trial = clocked_trial_for(seed, each(false, true))
+  var clocks = trial.options.clocks.reversed().map(clock => clock.reversed() + clock)
+  clocks.insert(0, [])
+  options = Options { ..trial.options, keep_redundant: each(false, true) }
+  expect mine_rows(trial.rows, Options { ..options, clocks }) == mine_rows(trial.rows, options)
+}
+
+test "clocks don't change where the cap stops the search" (seed: u32, max_candidates: u8) {
+  trial = clocked_trial_for(seed, false)
+  with_clocks = mine_rows(trial.rows, Options { ..trial.options, max_candidates })
+  without = mine_rows(trial.rows, Options { ..trial.options, max_candidates, clocks: [] })
+  expect with_clocks.candidates_tried == without.candidates_tried
+  expect with_clocks.is_complete == without.is_complete
+}
