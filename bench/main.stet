@@ -1,7 +1,7 @@
 // Times the miner on tables of several shapes. The wide ones reach the default cap.
 
 import miner { Options, Value }
-import random
+import random { Rng }
 
 // `make` is given a row and a column.
 fn time(
@@ -75,4 +75,42 @@ fn main() {
       Options { max_linear_fields: points },
     )
   }
+
+  time_clocks(edit rng)
+}
+
+fn one_clock(first: Size, count: Size) -> Options {
+  Options { clocks: [List.filled_by(count, n => "{first + n}")] }
+}
+
+fn time_clocks(edit rng: Rng) {
+  time(
+    "many dated samples",
+    1_000_000,
+    12,
+    (row, column) => if column < 3 {
+      :category("c{rng.below(8)}")
+    } else {
+      :integer(row + column * 100 + rng.below(90))
+    },
+    one_clock(3, 9),
+  )
+
+  time(
+    "all gaps",
+    100,
+    1400,
+    (row, column) => :integer(row + column * 10 + rng.below(15)),
+    one_clock(0, 1400),
+  )
+  time("all fixed gaps", 100, 1000, (row, column) => :integer(row + column), one_clock(0, 1000))
+
+  delays = List.filled_by(300, _ => rng.below(1_000_000))
+  time(
+    "3 usual delays",
+    100_000,
+    100,
+    (row, column) => :integer(row + delays[row % 3 * 100 + column]),
+    one_clock(0, 100),
+  )
 }
