@@ -18,7 +18,7 @@ fn field_of(invoice: Invoice, field: Str) -> Value {
   }
 }
 
-// Amounts are in cents, and dates are days of the year. Every third invoice is an export.
+// Amounts are in cents, and day 1 is last year's first. Every third invoice is an export.
 fn past_invoices() -> List<Invoice> {
   List.filled_by(60, n => {
     net = 1000 + n * n * 7 % 97 * 500
@@ -39,16 +39,19 @@ fn past_invoices() -> List<Invoice> {
 }
 
 fn main() {
-  report = miner.mine(past_invoices(), fields, field_of, Options { min_support: 15 })
+  // New invoices are dated later than any sample, so only the time between their dates matters.
+  options = Options { min_support: 15, clocks: [["issued", "due"]] }
+  report = miner.mine(past_invoices(), fields, field_of, options)
   for finding in report.findings { Console.print("{finding}") }
   if not report.is_complete {
     Console.print("The search reached its cap, so there may be more.")
   }
 
+  // These are dated a year after the last sample.
   arrivals = [
-    Invoice { kind: "domestic", net: 5000, tax: 1000, total: 6000, issued: 200, due: 214 },
-    Invoice { kind: "domestic", net: 5000, tax: 1000, total: 6100, issued: 201, due: 215 },
-    Invoice { kind: "export", net: 8000, tax: 1600, total: 9600, issued: 202, due: 190 },
+    Invoice { kind: "domestic", net: 5000, tax: 1000, total: 6000, issued: 720, due: 734 },
+    Invoice { kind: "domestic", net: 5000, tax: 1000, total: 6100, issued: 721, due: 735 },
+    Invoice { kind: "export", net: 8000, tax: 1600, total: 9600, issued: 722, due: 710 },
   ]
 
   Console.print("")

@@ -1,6 +1,6 @@
 import system { FakeLog, FakeStdout }
 
-test "the demo learns the invoices' rules, and flags the two that break them" {
+test "the demo passes a good invoice from a year later, and flags the two bad ones" {
   var stdout = FakeStdout.new()
   code = with Console = edit stdout, Log = FakeLog.new() { main() }
   expect code == 0
@@ -10,22 +10,20 @@ test "the demo learns the invoices' rules, and flags the two that break them" {
     1000 <= net <= 47000 (60 samples)
     0 <= tax <= 9200 (60 samples)
     1000 <= total <= 55200 (60 samples)
-    1 <= issued <= 355 (60 samples)
-    21 <= due <= 380 (60 samples)
-    issued < due (60 samples)
+    14 <= due - issued <= 60 (60 samples)
     tax < net (60 samples)
     when kind is "domestic": 5*tax = net (40 samples)
     when kind is "domestic": due = issued + 14 (40 samples)
     when kind is "domestic": 3500 <= net <= 46000 (40 samples)
     when kind is "export": tax = 0 (20 samples)
-    when kind is "export": 1 <= issued <= 343 (20 samples)
-    when kind is "export": 31 <= due <= 380 (20 samples)
+    when kind is "export": 30 <= due - issued <= 60 (20 samples)
 
     Invoice 1 looks normal.
     Invoice 2 looks unusual.
       It breaks total = net + tax (60 samples)
     Invoice 3 looks unusual.
-      It breaks issued < due (60 samples)
+      It breaks 14 <= due - issued <= 60 (60 samples)
       It breaks when kind is "export": tax = 0 (20 samples)
+      It breaks when kind is "export": 30 <= due - issued <= 60 (20 samples)
     """
 }
