@@ -191,5 +191,31 @@ pub fn violations<Record, E>(
 
   claim terminates
 
-  checks.filter(finding => finding.check(record, accessor) == :broken)
+  broken = checks.filter(finding => finding.check(record, accessor) == :broken)
+  prove if is_readable {
+    every finding in checks {
+      (finding.check(record, accessor) returns :broken)
+        == not finding.is_passed_by(field => accessor(record, field))
+    }
+  }
+
+  // `has` compares by ==, which ignores the order of a Set. So does a verdict.
+  prove if is_readable {
+    every finding in checks {
+      every twin in checks {
+        if twin == finding {
+          twin.is_passed_by(field => accessor(record, field))
+            == finding.is_passed_by(field => accessor(record, field))
+        }
+      }
+    }
+  }
+
+  prove every finding in checks {
+    if broken.has(finding) {
+      any twin in checks { twin == finding and twin.check(record, accessor) returns :broken }
+    }
+  }
+
+  broken
 }
