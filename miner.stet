@@ -10,6 +10,7 @@ import ./src/any_record { AnyRecord }
 import ./src/budget { Budget }
 import ./src/clocks as field_clocks { Clocks }
 import ./src/findings
+import ./src/moves { is_balanced }
 import ./src/options as search_options
 import ./src/pruning { without_redundant }
 import ./src/search
@@ -81,6 +82,13 @@ pub fn mine<Record, E>(
     every search.propose(_, _, _, _, _) returned proposed { result.findings == proposed }
   }
 
+  // No move changes a finding's verdict, as `moves_keep_the_verdict` shows.
+  claim if succeeds {
+    every finding in result.findings {
+      every clock in options.clocks { is_balanced(finding.rule, clock) }
+    }
+  }
+
   // A list of categories is sorted, so it doesn't show which sample came first.
   claim if succeeds {
     every finding in result.findings { finding.rule.has_sorted_categories() }
@@ -135,8 +143,13 @@ pub fn mine<Record, E>(
 // The part of `mine` that doesn't need the accessor, with the same claims in terms of the table.
 // Keeping it apart means that it's proved once, and not again for each record type.
 fn report_on(values: Table, clocks: Clocks, options: Options) -> Report {
+  proved require clocks.are(options.clocks)
   claim every finding in result.findings {
     values.bears_out(finding) and finding.support >= options.min_support
+  }
+
+  claim every finding in result.findings {
+    every clock in options.clocks { is_balanced(finding.rule, clock) }
   }
 
   claim search.propose.calls.size == 1
@@ -161,8 +174,8 @@ fn report_on(values: Table, clocks: Clocks, options: Options) -> Report {
   found = if options.keep_redundant { proposed } else { without_redundant(proposed) }
 
   // What the search works out isn't all proved, so nothing is returned without being tried.
-  if not found.all(finding => values.confirms(groups, finding)) {
-    panic("the miner proposed a finding that its samples don't bear out")
+  if not found.all(finding => values.confirms(groups, finding) and clocks.allow(finding.rule)) {
+    panic("the miner proposed a finding that its samples or its clocks rule out")
   }
 
   Report { findings: found, candidates_tried: budget.spent, is_complete: not budget.has_refused }
@@ -213,7 +226,9 @@ pub fn violations<Record, E>(
 
   prove every finding in checks {
     if broken.has(finding) {
-      any twin in checks { twin == finding and twin.check(record, accessor) returns :broken }
+      any twin in checks {
+        twin == finding and twin.check(record, accessor) returns :broken
+      }
     }
   }
 

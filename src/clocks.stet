@@ -1,5 +1,8 @@
 // Which fields move on together, as an invoice's dates do.
 
+import ./exact_sum { ExactSum }
+import ./findings { Rule, Term }
+import ./moves { is_balanced, weight_of }
 import ./table { Table }
 import ./wording { name_text }
 
@@ -25,11 +28,32 @@ pub type ClockId = Size
 
 pub type Clocks { by_field: Map<Text, ClockId> }
 
+pub spec fn Clocks.are(self, lists: [List<Text>]) -> Bool {
+  every clock, names in lists { @has_just(clock, names) }
+}
+
+spec fn Clocks.has_just(self, clock: Int, names: [Text]) -> Bool {
+  every field: Text {
+    names.has(field) == (@by_field.get(field) is some(own) and own == clock)
+  }
+}
+
 // Which fault is reported doesn't depend on the order of the clocks, or of the names in one.
 pub fn Clocks.new(lists: [List<Text>], fields: [Str]) -> Clocks fails BadClock {
+  claim if succeeds { result.are(lists) }
+
   var by_field = Map<Text, ClockId>(), on_two = Set<Text>()
   for clock, names in lists {
-    for name in names {
+    invariant every field, own in by_field { own < clock and lists[own].has(field) }
+    invariant every field in on_two { by_field.has(field) }
+    invariant every earlier in 0..clock { are_placed(lists[earlier], earlier, by_field, on_two) }
+
+    for done, name in names {
+      invariant every field, own in by_field { own <= clock and lists[own].has(field) }
+      invariant every field in on_two { by_field.has(field) }
+      invariant every earlier in 0..clock { are_placed(lists[earlier], earlier, by_field, on_two) }
+      invariant are_placed(names[..done], clock, by_field, on_two)
+
       if by_field.get_or_insert(name, clock) != clock { on_two.add(name) }
     }
   }
@@ -46,6 +70,17 @@ pub fn Clocks.new(lists: [List<Text>], fields: [Str]) -> Clocks fails BadClock {
   Clocks { by_field }
 }
 
+spec fn are_placed(
+  names: [Text],
+  clock: Int,
+  by_field: Map<Text, ClockId>,
+  on_two: Set<Text>,
+) -> Bool {
+  every name in names {
+    by_field.get(name) is some(own) and (own == clock or on_two.has(name))
+  }
+}
+
 // The clock that a field is on, if any.
 pub fn Clocks.of(self, field: Str) -> ClockId? { @by_field.get(field) }
 
@@ -55,4 +90,40 @@ pub fn Clocks.refuse_categories(self, table: Table) fails BadClock {
       fail BadClock { field, fault: :holds_categories }
     }
   }
+}
+
+// Whether no move can affect the rule.
+pub fn Clocks.allow(self, rule: Rule) -> Bool {
+  claim every clock: ClockId, names: List<Text> {
+    if result and @has_just(clock, names) { is_balanced(rule, names) }
+  }
+
+  match rule {
+    :one_of(..) => true
+    :range(field, _, _) => @of(field) is none
+    :ordering(a, b, _) | :gap(a, b, _, _) => @of(a) == @of(b)
+    :linear(terms, _) => terms.all(term => if @of(term.field) is some(clock) {
+      @cancels_out(clock, terms)
+    } else {
+      true
+    })
+  }
+}
+
+// Whether the coefficients of the clock's fields add up to 0.
+fn Clocks.cancels_out(self, clock: ClockId, terms: [Term]) -> Bool {
+  claim every names: List<Text> {
+    if @has_just(clock, names) { result == (weight_of(names, terms) == 0) }
+  }
+
+  var sum = ExactSum()
+  for done, term in terms {
+    invariant every names: List<Text> {
+      if @has_just(clock, names) { sum.value() == weight_of(names, terms[..done]) }
+    }
+
+    if @of(term.field) == clock { sum.add_big_product(term.coefficient, 1) }
+  }
+
+  sum.total().is_zero()
 }
