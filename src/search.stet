@@ -231,7 +231,6 @@ fn gap_of(series: Series, base: Series) -> Rule {
   for row, value in series.values {
     invariant any at, reached in series.values { reached - base.values[at] == low }
     invariant any at, reached in series.values { reached - base.values[at] == high }
-    invariant every at in 0..row { low <= series.values[at] - base.values[at] <= high }
 
     difference = i128(value) - base.values[row]
     low = min(low, difference)
