@@ -7,7 +7,7 @@ What seems always to be true of these records? Give `mine` some samples, their f
     issued < due (60 samples)
     when kind is "export": tax = 0 (20 samples)
 
-Findings are plain data that you can run against new records, or save as JSON. **They're guesses about anything that you didn't sample.** A range, above all, is only as wide as the samples.
+Findings are plain data that you can run against new records, or save as JSON. **They're guesses about anything that you didn't sample.** A range, above all, is only as wide as the samples, so put dates and counters on [clocks](#clocks).
 
 ## Using it
 Add this folder to your project with `stet add DIR local/miner`. This program learns how a function behaves, and then checks a wrong answer:
@@ -42,7 +42,7 @@ Its last line is `broken: when sign is "negative": output = -input (10 samples)`
 
 | Call | What it returns |
 |-|-|
-| `mine(samples, fields, accessor, options)` | A `Report` with `findings`, `candidates_tried` and `is_complete`. It fails with `MixedField` if a field has both integers and categories. |
+| `mine(samples, fields, accessor, options)` | A `Report` with `findings`, `candidates_tried` and `is_complete`. It fails with `MixedField` if a field has both integers and categories, and with `BadClock` if a clock names a field that it can't have. |
 | `violations(findings, record, accessor)` | The findings that a record breaks. |
 | `finding.check(record, accessor)` | `:holds`, `:broken`, or `:not_applicable` if the record doesn't meet the finding's condition. |
 
@@ -54,6 +54,7 @@ An accessor may fail, and its failure is passed on to you. A `Finding` has a `su
 | `:range(field, low, high)` | `1000 <= net <= 47000`, or `tax = 0` |
 | `:ordering(left, right, is_strict)` | `issued < due`, or `tax <= net` |
 | `:linear(terms, constant)` | `5*tax = net`. Its numbers are `big.Integer`s, so nothing overflows or is rounded. |
+| `:gap(field, base, low, high)` | `14 <= due - issued <= 60`, or `due - issued = 30`. Its bounds are `big.Integer`s too. |
 
 | Option | Default | What it does |
 |-|-|-|
@@ -62,8 +63,57 @@ An accessor may fail, and its failure is passed on to you. A `Finding` has a `su
 | `max_linear_fields` | 3 | The most fields in one linear relation. |
 | `max_categories` | 16 | The most categories that one finding lists. A field with more can still be a condition. |
 | `keep_redundant` | false | Also returns what follows from other findings. Set it if you'll discard some by hand. |
+| `clocks` | `[]` | Lists of integer fields that move on together. See [Clocks](#clocks). |
 
 A candidate is one set of fields in one group of samples. The search takes all of the samples first, and then each category from the largest down. In each it tries single fields, then pairs, then larger sets. bench/main.stet times it: a million samples of 12 fields take about 2 seconds. With up to 1,000 samples, a million candidates take a few seconds, or 20 if nearly all of the fields are related. The cap counts candidates and not time: single fields, pairs and findings each take a pass over their samples, and a million sets of about ten fields take most of a minute. A relation among four or more fields with few values may take a pass too, so with `max_linear_fields` at 8, 100,000 samples of 20 two-valued fields can take half a minute.
+
+## Clocks
+Next month's dates and invoice numbers lie outside any range that you sampled. A *clock* is a list of integer fields that move on together, and to *move* a record is to add one amount to every field of one clock. Moving a record changes no verdict, and moving your samples, each by its own amount, changes nothing in the report.
+
+```stet
+import local/miner { Options, Value }
+
+data Invoice { issued: Int, due: Int, number: Int }
+
+fn field_of(invoice: Invoice, field: Str) -> Value {
+  match field {
+    "issued" => :integer(invoice.issued)
+    "due" => :integer(invoice.due)
+    "number" => :integer(invoice.number)
+    else => panic("an invoice has no field {field}")
+  }
+}
+
+fn main() {
+  samples = List.filled_by(12, i => {
+    Invoice { issued: 10 * i, due: 10 * i + [14, 30, 60][i % 3], number: 500 + i }
+  })
+
+  options = Options { clocks: [["issued", "due"], ["number"]] }
+  report = miner.mine(samples, ["issued", "due", "number"], field_of, options)
+  for due in [430, 461] {
+    later = Invoice { issued: 400, due, number: 9000 }
+    for finding in miner.violations(report.findings, later, field_of) {
+      Console.print("day {due} breaks {finding}")
+    }
+  }
+}
+```
+
+It prints just `day 461 breaks 14 <= due - issued <= 60 (12 samples)`.
+
+- A field on a clock gets no range, even if it's constant, and is only ordered against fields of its own clock.
+- Each pair of fields on one clock gets a *gap*: the narrowest bounds on their difference. The one that comes first among your fields is subtracted.
+- Only *balanced* linear relations are found, in which the coefficients of each clock's fields add up to 0, as in `fee = 80*end - 80*start`. Only a smaller balanced relation, or a constant field that's on no clock, keeps a set of fields from giving one. So `due = issued + terms` is found even if every sample was issued on one day.
+- A gap belongs to its pair's candidate, so clocks change neither `candidates_tried` nor `is_complete`. Like any finding, it takes a pass over its samples, and a clock of 100 fields has 4,950 gaps, which take about 15 seconds with 100,000 samples.
+
+The order of the clocks, or within one, makes no difference. A name that's repeated within a clock counts once, and an empty clock is ignored. `mine` fails with a `BadClock`, which has the `field` and one of these as its `fault`:
+
+| Fault | The field |
+|-|-|
+| `:unknown_field` | isn't among your fields. This fails even with no samples. |
+| `:on_two_clocks` | is on another clock too. This fails even with no samples. |
+| `:holds_categories` | holds only categories. If it holds both kinds, that's still a `MixedField`. |
 
 ## Saving and loading findings
 ```stet
@@ -81,18 +131,19 @@ Load with `json.decode_strict`, which fails on a key that it doesn't know, and s
 ## What's withheld as chance
 Any samples would have given some findings, so these are left out, even with `keep_redundant`. Each rule looks at the samples that meet the finding's condition, or all of them if it has none.
 - **A list of two or more categories, if none of them occurs twice,** as with ids. One repeated id brings its list back, which then flags every new id, so it's still best to leave out a field of ids.
-- **A linear relation among k fields, unless those fields show more than k different combinations of values,** since any k points fit some such relation. One whose coefficients in lowest terms are all 1 or -1 is kept whatever its constant, since `total = net + tax` is seldom chance. A larger set of fields that contains a withheld relation gives none either.
+- **A linear relation among k fields, unless those fields show more than k different combinations of values,** since any k points fit some such relation. Combinations that differ only by moves count as one. A relation whose coefficients in lowest terms are all 1 or -1 is kept whatever its constant, since `total = net + tax` is seldom chance. A larger set of fields that contains a withheld relation gives none either.
 
 The samples can't always tell chance from a rule. A single odd sample can still set a coefficient: if `tax` is always a fifth of `net`, except on the one bill that has a `fee`, you get a relation among all three. And a true rule that's seen at too few points is withheld, as `5*tax = net` is with only two amounts.
 
-A withheld finding needn't follow from those that you get, and nothing is dropped as redundant because of it. Support still counts every sample, repeats included.
+A withheld finding needn't follow from those that you get, and nothing is dropped as redundant because of it, or of one that a clock rules out. Support still counts every sample, repeats included.
 
 ## What's dropped as redundant
 A finding is only dropped if it follows from those that come before it in the report. These are looked for:
-- An ordering that follows from a chain of others, or from ranges that don't overlap.
+- An ordering that follows from a chain of others, from ranges that don't overlap, or from the gap of its two fields.
 - A linear relation that's a combination of other relations and constant fields.
-- The simpler cases of a range or an ordering that follows from ranges and relations, as `net <= total` does from `total = net + tax` and `0 <= tax`.
-- A conditional rule that follows in those ways with the help of the unconditional ones, or those of a category that's found to contain its own. So `when city is "Paris": currency is "EUR"` is dropped, given that Paris is in "FR" and "FR" has "EUR".
+- A gap that follows from a relation between its two fields.
+- The simpler cases of a range, a gap or an ordering that follows from ranges and relations, as `net <= total` does from `total = net + tax` and `0 <= tax`.
+- A conditional rule that follows in those ways with the help of the unconditional ones, or those of a category that's found to contain its own. So `when city is "Paris": currency is "EUR"` is dropped, given that Paris is in "FR" and "FR" has "EUR". A conditional gap is dropped if it's the same as the one for all samples, or for such a category.
 
 Subtler redundancy may remain, and which does can depend on the order of the fields. The range of a total that's named before its parts is kept, even if theirs imply it. So is a list of categories that only follows from others that are each over 64 times as long.
 
@@ -103,6 +154,8 @@ The proofs are checked with an Int standing for your record type, and for any ac
 - A record that passes the findings that `mine` returns also passes all that the search proposed, whatever values the record holds. With `keep_redundant`, you get just what was proposed.
 - `check` gives the verdict that exact arithmetic does, however large the numbers are. `violations` returns every broken finding and no other, in order. Both are for a record whose accessor can read each field that the findings name.
 - Each list of categories in a report is sorted.
+- Moving a record, by any amount, doesn't change the verdict of a finding that's balanced on that clock: a list, a range of a field that isn't on it, a gap or an ordering with both fields on it or neither, or a balanced relation. That `mine` returns only such findings is checked on every call.
+- Given two fields' values in a group, their gap has the narrowest bounds on the exact difference. Which pairs get one is only tested.
 - Given a group's values in a field, the search lists their categories unless there are more than `max_categories`, or there are two or more and none repeats. That a report has just those lists, less the redundant ones, is only tested.
 - `candidates_tried` is never above the cap, and a report is only incomplete if it reached the cap.
 - Given a group's integer fields, the search tries every pair and every larger set up to `max_linear_fields`, unless the cap stops it, and counts each set that it tries. What it finds in a set of fields is only tested.
@@ -113,15 +166,16 @@ The proofs are checked with an Int standing for your record type, and for any ac
 
 These are the 2 calls of `panic` that `stet add` reports. Only a bug in the miner could reach one, and that none does is only tested, with integers up to the ends of their range.
 - Every sample passes every finding, and a finding's support is the number of samples that meet its condition, which is at least your threshold. It's proved that `mine` can't return anything else, but not that the search only proposes such findings.
+- Every finding is balanced on each of your clocks. Again, it's proved that `mine` can't return any other, but not that the search never proposes one.
 - Each division in solving for a relation, or in using one, leaves no remainder.
 
 **Only tested**
-- The order of the samples makes no difference to the report as a whole.
-- The search finds every rule that it should, with `keep_redundant` or without. On generated tables of up to ten fields, it proposes just what a plain model does, and in a small world, the findings flag just the records that a model does. Examples go up to 200,000 samples, 100 fields, 30,000 categories and a relation among 12 fields.
+- The order of the samples makes no difference to the report as a whole. Nor does moving them, or the order of the clocks.
+- The search finds every rule that it should, with or without `keep_redundant` and clocks. On generated tables of up to ten fields, it proposes just what a plain model does, and in a small world, the findings flag just the records that a model does. Examples go up to 200,000 samples, 100 fields, 30,000 categories and a relation among 12 fields.
 - A linear relation is withheld as chance just when the rule above says so.
-- `mine` reads every field that you name, and fails only for a mixed field or with your accessor's failure.
-- `candidates_tried` is the right total, and a report says so when the search stopped early.
+- `mine` reads every field that you name, and fails only for a mixed field, for a bad clock or with your accessor's failure. A failure names the right field and fault.
+- `candidates_tried` is the right total, whatever the clocks, and a report says so when the search stopped early.
 - The kinds of redundancy above really are dropped.
 - The wording and JSON of findings, that strict loading refuses an unknown key, and the time that mining takes.
 
-Adding the package to a project proves its indexes and sums again, which can take a minute. slow/importer.sh tests that, and the gate doesn't run it.
+Adding the package to a project proves its indexes and sums again, which can take a minute. slow/importer.sh tests that and the example of clocks, and the gate doesn't run it.

@@ -39,3 +39,8 @@ stet release
 test "$(out/main)" = "reading input of abs
 0 <= input <= 9 (10 samples), from 10 reads"
 echo "The package can be imported."
+
+sed -n '/^## Clocks/,/^```$/p' "$package/README.md" | sed '1,/^```stet/d;$d' > src/main.stet
+stet release
+test "$(out/main)" = "day 461 breaks 14 <= due - issued <= 60 (12 samples)"
+echo "The README's example of clocks runs."
