@@ -172,3 +172,14 @@ test "a gap can be wider than an Int" {
   findings = sheet.mine(options).findings
   expect json.decode_strict<List<Finding>>(json.encode(findings)) == findings
 }
+
+test "two differences that are 2^64 apart are different points" {
+  sheet = Sheet {
+    fields: ["a", "b", "c"],
+    rows: [-1, 0, 1].map(n => row_of([0, 2 * n, n]))
+      + [row_of([Int.min_value(), Int.max_value() - 1, Int.max_value()])]
+      + List.filled(6, row_of([0, 0, 0])),
+  }
+
+  expect relations(sheet, [["a", "b"]]) == ["2*c = b - a"]
+}
