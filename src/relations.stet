@@ -35,7 +35,7 @@ pub fn Series.new(field: Str, clock: ClockId?, take values: List<Int>) -> Series
 pub type RelationFinder {
   entries: Map<(Size, Size), Integer>,
   // How many points some fields have, counted up to a limit.
-  point_counts: Map<(List<Axis>, Size), Size>,
+  point_counts: Map<(Axes, Size), Size>,
 }
 
 pub fn RelationFinder.new() -> RelationFinder {
@@ -80,31 +80,12 @@ pub fn RelationFinder.relation_among(edit self, numbers: [Series], chosen: [Size
   :linear(terms, constant.total())
 }
 
-// One coordinate of a point: the value of the field at `at`, less that of its base if it has one.
-data Axis { at: Size, base: Size? }
+// What tells one point from another: some fields' values, and some pairs' differences.
+data Axes { fields: List<Size> = [], pairs: List<(Size, Size)> = [] }
 
-spec fn are_among(axes: [Axis], numbers: [Series]) -> Bool {
-  every axis in axes {
-    axis.at < numbers.size and (axis.base else axis.at) < numbers.size
-  }
-}
-
-// A clock's fields are measured from the first that's chosen, so a move doesn't make a new point.
-fn axes_of(numbers: [Series], chosen: [Size]) -> List<Axis> {
-  proved require every at in chosen { at < numbers.size }
-  claim are_among(result, numbers)
-
-  var axes = List<Axis>()
-  for done, at in chosen {
-    clock = numbers[at].clock
-    if clock is none {
-      axes.push(Axis { at, base: none })
-    } else if chosen[..done].first_where(earlier => numbers[earlier].clock == clock) is some(base) {
-      axes.push(Axis { at, base })
-    }
-  }
-
-  axes
+spec fn are_among(axes: Axes, numbers: [Series]) -> Bool {
+  (every at in axes.fields { at < numbers.size })
+    and every pair in axes.pairs { max(pair.0, pair.1) < numbers.size }
 }
 
 // Whether some related fields have more points than there are fields. A count can take a pass over
@@ -115,9 +96,17 @@ fn RelationFinder.has_spare_point(edit self, numbers: [Series], related: [Size])
   proved require have_same_rows(numbers)
 
   enough = related.size + 1
-  var deciding = List<Axis>(), points = 1
-  for axis in axes_of(numbers, related[..related.size - 1]) {
-    wider = deciding + [axis]
+  var deciding = Axes {}, points = 1
+  for done, at in related[..related.size - 1] {
+    var wider = deciding
+    if numbers[at].clock is some(clock) {
+      // A clock's fields are measured from its first, so that a move doesn't make a new point.
+      base = related[..done].first_where(earlier => numbers[earlier].clock == clock) else continue
+      wider.pairs.push((at, base))
+    } else {
+      wider.fields.push(at)
+    }
+
     count = @point_counts.get_or_insert_by(
       (wider, enough),
       () => distinct_rows(numbers, wider, enough).size,
@@ -133,7 +122,7 @@ fn RelationFinder.has_spare_point(edit self, numbers: [Series], related: [Size])
 }
 
 // Returns a row for each different point, until it has as many as the limit.
-fn distinct_rows(numbers: [Series], axes: [Axis], limit: Size) -> List<Size> {
+fn distinct_rows(numbers: [Series], axes: Axes, limit: Size) -> List<Size> {
   proved require numbers.size > 0 and have_same_rows(numbers)
   proved require are_among(axes, numbers)
   claim result.size <= limit and every row in result { row < numbers[0].values.size }
@@ -154,15 +143,15 @@ fn distinct_rows(numbers: [Series], axes: [Axis], limit: Size) -> List<Size> {
   rows
 }
 
-fn is_same_point(numbers: [Series], axes: [Axis], a: Size, b: Size) -> Bool {
+fn is_same_point(numbers: [Series], axes: Axes, a: Size, b: Size) -> Bool {
   proved require are_among(axes, numbers)
   proved require every series in numbers { max(a, b) < series.values.size }
 
-  axes.all(axis => {
-    values = numbers[axis.at].values
-    base = axis.base else return values[a] == values[b]
-    i128(values[a]) - numbers[base].values[a] == i128(values[b]) - numbers[base].values[b]
-  })
+  axes.fields.all(at => numbers[at].values[a] == numbers[at].values[b])
+    and axes.pairs.all(((at, base)) => {
+      i128(numbers[at].values[a]) - numbers[base].values[a]
+        == i128(numbers[at].values[b]) - numbers[base].values[b]
+    })
 }
 
 pub spec fn have_same_rows(numbers: [Series]) -> Bool {
