@@ -105,7 +105,7 @@ It prints just `day 461 breaks 14 <= due - issued <= 60 (12 samples)`.
 - A field on a clock gets no range, even if it's constant, and is only ordered against fields of its own clock.
 - Each pair of fields on one clock gets a *gap*: the narrowest bounds on their difference. The one that comes first among your fields is subtracted.
 - Only *balanced* linear relations are found, in which the coefficients of each clock's fields add up to 0, as in `fee = 80*end - 80*start`. Only a smaller balanced relation, or a constant field that's on no clock, keeps a set of fields from giving one. So `due = issued + terms` is found even if every sample was issued on one day.
-- A gap belongs to its pair's candidate, so clocks change neither `candidates_tried` nor `is_complete`. Like any finding, it takes a pass over its samples, and a clock of 100 fields has 4,950 gaps, which take about 15 seconds with 100,000 samples.
+- A gap belongs to its pair's candidate, so clocks change neither `candidates_tried` nor `is_complete`. Like any finding, it takes a pass over its samples, and a clock of 100 fields has 4,950 gaps, so mining 100,000 samples of them can take 20 seconds.
 
 The order of the clocks, or within one, makes no difference. A name that's repeated within a clock counts once, and an empty clock is ignored. `mine` fails with a `BadClock`, which has the `field` and one of these as its `fault`:
 
