@@ -15,10 +15,13 @@ import ./src/options as search_options
 import ./src/pruning { without_redundant }
 import ./src/search
 import ./src/table { Table }
+import ./src/widening { with_margin }
 
 pub type Limit = search_options.Limit
 
 pub type Support = search_options.Support
+
+pub type Percentage = search_options.Percentage
 
 pub type Value = findings.Value
 pub type Finding = findings.Finding
@@ -69,17 +72,19 @@ pub fn mine<Record, E>(
     }
   }
 
-  // Any record that passes the findings also passes all that the search proposed.
+  // Any record that passes the findings also passes all that the search proposed, once widened.
   claim if succeeds {
     search.propose.calls.size == 1 and every search.propose(_, _, _, _, _) returned proposed {
       every record: AnyRecord {
-        if record.passes(result.findings) { record.passes(proposed) }
+        if record.passes(result.findings) { record.passes(with_margin(proposed, options.margin)) }
       }
     }
   }
 
   claim if succeeds and options.keep_redundant {
-    every search.propose(_, _, _, _, _) returned proposed { result.findings == proposed }
+    every search.propose(_, _, _, _, _) returned proposed {
+      result.findings == with_margin(proposed, options.margin)
+    }
   }
 
   // No move changes a finding's verdict, as `moves_keep_the_verdict` shows.
@@ -155,12 +160,12 @@ fn report_on(values: Table, clocks: Clocks, options: Options) -> Report {
   claim search.propose.calls.size == 1
   claim every search.propose(_, _, _, _, _) returned proposed {
     every record: AnyRecord {
-      if record.passes(result.findings) { record.passes(proposed) }
+      if record.passes(result.findings) { record.passes(with_margin(proposed, options.margin)) }
     }
   }
 
   claim every search.propose(_, _, _, _, _) returned proposed {
-    not options.keep_redundant or result.findings == proposed
+    not options.keep_redundant or result.findings == with_margin(proposed, options.margin)
   }
 
   claim every finding in result.findings { finding.rule.has_sorted_categories() }
@@ -171,7 +176,10 @@ fn report_on(values: Table, clocks: Clocks, options: Options) -> Report {
   groups = values.groups(options.min_support)
   var budget = Budget(options.max_candidates)
   proposed = search.propose(values, groups, clocks, options, edit budget)
-  found = if options.keep_redundant { proposed } else { without_redundant(proposed) }
+
+  // This comes before pruning, since what follows from narrow bounds needn't follow from wide ones.
+  widened = with_margin(proposed, options.margin)
+  found = if options.keep_redundant { widened } else { without_redundant(widened) }
 
   // What the search works out isn't all proved, so nothing is returned without being tried.
   if not found.all(finding => values.confirms(groups, finding) and clocks.allow(finding.rule)) {

@@ -1,5 +1,6 @@
 pub type Support = Int where it >= 1
 pub type Limit = Int where it >= 0
+pub type Percentage = Int where it >= 0
 
 pub data Options {
   // A finding is withheld unless at least this many samples meet its condition.
@@ -18,4 +19,7 @@ pub data Options {
   // Each clock lists integer fields that move on together, such as an invoice's dates. No finding
   // is affected by adding one amount to all of a clock's fields.
   clocks: List<List<Text>> = [],
+  // Each range and each gap is widened at both ends by this percentage of its width, rounded up,
+  // but never across zero.
+  margin: Percentage = 0,
 }

@@ -4,11 +4,7 @@ import json
 import miner { Finding, Options, Value }
 
 import ./rows { labeled, row_of }
-import ./sheets { Sheet, two_vendors }
-
-fn twelve(fields: List<Text>, make: fn(Int) -> List<Int>) -> Sheet {
-  Sheet { fields, rows: List.filled_by(12, i => row_of(make(i))) }
-}
+import ./sheets { Sheet, twelve, two_vendors }
 
 const terms = [14, 30, 60]
 

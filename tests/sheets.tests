@@ -2,7 +2,7 @@
 
 import miner { Options, Report, Value }
 
-import ./rows { Row, labeled }
+import ./rows { Row, labeled, row_of }
 
 pub data Sheet { fields: List<Text>, rows: List<Row> }
 
@@ -22,6 +22,10 @@ pub fn Sheet.broken_by(self, record: Row, options: Options = Options {}) -> List
   miner
     .violations(@mine(options).findings, record, (row, field) => @cell(row, field))
     .map(finding => "{finding}")
+}
+
+pub fn twelve(fields: List<Text>, make: fn(Int) -> List<Int>) -> Sheet {
+  Sheet { fields, rows: List.filled_by(12, i => row_of(make(i))) }
 }
 
 // A's invoices are due in 30 days, and B's in 14 and 60 in turn.
