@@ -18,7 +18,11 @@ fn widened(rule: Rule, margin: Percentage) -> Rule {
       // A field holds an Int, so a bound that stops at the last one allows the same values.
       :range(field, least.to_int() else Int.min_value(), most.to_int() else Int.max_value())
     }
-    :one_of(..) | :ordering(..) | :linear(..) | :gap(..) => rule
+    :gap(field, base, low, high) => {
+      (least, most) = widened_bounds(low, high, margin)
+      :gap(field, base, least, most)
+    }
+    :one_of(..) | :ordering(..) | :linear(..) => rule
   }
 }
 

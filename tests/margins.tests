@@ -4,7 +4,7 @@ import json
 import miner { Finding, Options, Value }
 
 import ./rows { labeled, row_of }
-import ./sheets { Sheet, twelve }
+import ./sheets { Sheet, twelve, two_vendors }
 
 fn nets(make: fn(Int) -> Int) -> Sheet { twelve(["net"], i => [make(i)]) }
 
@@ -97,4 +97,51 @@ test "a width or a margin that's huge is still used exactly" {
     == ["-6000000000000000000 <= net <= 6000000000000000000 (12 samples)"]
   expect nets(i => 1 + i % 3).lines(Options { margin: Int.max_value() })
     == ["0 <= net <= 184467440737095520 (12 samples)"]
+}
+
+fn dated(margin: Int) -> Options { Options { clocks: [["issued", "due"]], margin } }
+
+fn due_day(i: Int) -> Int { 10 * i + [14, 30, 60][i % 3] }
+
+fn invoices() -> Sheet { twelve(["issued", "due"], i => [10 * i, due_day(i)]) }
+
+fn invoices_with_due_first() -> Sheet { twelve(["due", "issued"], i => [due_day(i), 10 * i]) }
+
+test "a gap is widened as a range is" {
+  found = "9 <= due - issued <= 65 (12 samples)"
+  expect invoices().lines(dated(10)) == [found]
+  expect invoices().broken_by(row_of([400, 465]), dated(10)) == []
+  expect invoices().broken_by(row_of([400, 466]), dated(10)) == [found]
+  expect invoices_with_due_first().lines(dated(10)) == ["-65 <= issued - due <= -9 (12 samples)"]
+}
+
+test "a gap stops at zero, and then no longer implies a strict ordering" {
+  ordering = "issued < due (12 samples)"
+  expect invoices().lines(dated(50)) == ["0 <= due - issued <= 83 (12 samples)", ordering]
+  expect invoices().broken_by(row_of([400, 400]), dated(50)) == [ordering]
+  expect invoices_with_due_first().lines(dated(50))
+    == ["-83 <= issued - due <= 0 (12 samples)", ordering]
+}
+
+test "a category's gap is widened by its own width, and still dropped if it's the general one" {
+  expect two_vendors().lines(Options { ..dated(10), max_linear_fields: 0 }) == [
+    `vendor is one of "A", "B" (20 samples)`,
+    "9 <= due - issued <= 65 (20 samples)",
+    `when vendor is "A": due - issued = 30 (10 samples)`,
+  ]
+
+  expect two_vendors()
+    .lines(Options { ..dated(10), keep_redundant: true })
+    .has(`when vendor is "B": 9 <= due - issued <= 65 (10 samples)`)
+}
+
+test "the widest gap takes the largest margin exactly, and can be saved" {
+  ends = [Int.min_value(), Int.max_value()]
+  sheet = twelve(["issued", "due"], i => [ends[i % 2], ends[1 - i % 2]])
+  options = dated(Int.max_value())
+  bound = "3402823669209384652527087825815947182"
+  expect sheet.lines(options) == ["-{bound} <= due - issued <= {bound} (12 samples)"]
+
+  findings = sheet.mine(options).findings
+  expect json.decode_strict<List<Finding>>(json.encode(findings)) == findings
 }
