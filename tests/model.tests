@@ -7,6 +7,7 @@ import ./rows { Row, cell, field_name, row_of }
 type Label = red | green | blue
 type Small = Int where 0 <= it <= 3
 type Threshold = Int where 1 <= it <= 3
+type Margin = Int where 1 <= it <= 250
 
 data Sample { first: Label, second: Label, numbers: [Small; 3] }
 type Samples = List<Sample> where it.size <= 10
@@ -85,21 +86,28 @@ fn is_expected(label: Label, seen: [Label], copies: Int) -> Bool {
     or (seen.size >= 2 and seen.all(one => copies * seen.count(other => other == one) == 1))
 }
 
+// Whether n is above all of the values, and too far above or on the other side of zero. A step is
+// allowed if it starts within the margin, which is what rounding up comes to.
+fn is_too_high(n: Int, values: [Int], margin: Int) -> Bool {
+  sorted = values.sorted()
+  (low, high) = (sorted[0], sorted[sorted.size - 1])
+  n > high and (100 * (n - 1 - high) >= margin * (high - low) or high <= 0 < n)
+}
+
 // Whether a record obeys every list, range, gap, ordering and relation that all of the group does.
-fn fits(record: Sample, group: [Sample], copies: Int, clocks: Clocks) -> Bool {
+fn fits(record: Sample, group: [Sample], copies: Int, clocks: Clocks, margin: Int) -> Bool {
   if not is_expected(record.first, group.map(sample => sample.first), copies) { return false }
   if not is_expected(record.second, group.map(sample => sample.second), copies) { return false }
 
   for i, n in record.numbers {
-    if clocks[i] is none and group.all(sample => sample.numbers[i] < n) { return false }
-    if clocks[i] is none and group.all(sample => sample.numbers[i] > n) { return false }
+    values = group.map(sample => Int(sample.numbers[i]))
+    if clocks[i] is none and is_too_high(n, values, margin) { return false }
+    if clocks[i] is none and is_too_high(-n, values.map(value => -value), margin) { return false }
 
     for j, m in record.numbers {
       if clocks[i] != clocks[j] { continue }
-      if clocks[i] is not none
-          and group.all(sample => sample.numbers[i] - sample.numbers[j] < n - m) {
-        return false
-      }
+      gaps = group.map(sample => sample.numbers[i] - sample.numbers[j])
+      if clocks[i] is not none and is_too_high(n - m, gaps, margin) { return false }
 
       if n >= m and group.all(sample => sample.numbers[i] < sample.numbers[j]) { return false }
       if n > m and group.all(sample => sample.numbers[i] <= sample.numbers[j]) { return false }
@@ -116,6 +124,7 @@ fn is_usual(
   min_support: Int,
   copies: Int,
   clocks: Clocks,
+  margin: Int,
 ) -> Bool {
   groups = [
     copy samples,
@@ -123,7 +132,7 @@ fn is_usual(
     samples.filter(sample => sample.second == record.second),
   ]
 
-  groups.all(group => group.size < min_support or fits(record, group, copies, clocks))
+  groups.all(group => group.size < min_support or fits(record, group, copies, clocks, margin))
 }
 
 fn every_record() -> List<Sample> {
@@ -144,19 +153,20 @@ test "the findings flag just the records that break a rule of the samples" (
   samples: Samples,
   min_support: Threshold,
   some_clocks: Clocks,
+  some_margin: Margin,
 ) {
   set_time_limit(120s)
-  copies = each(1, 100)
+  (copies, margin) = each((1, 0), (100, 0), (1, Int(some_margin)))
   rows = samples.flat_map(sample => List.filled(copies, sample.row()))
   clocks: Clocks = if each(false, true) { some_clocks } else { [none, none, none] }
   lists =
     ClockName.all.map(name => [0, 1, 2].filter(i => clocks[i] == name).map(i => field_name(2 + i)))
-  options = Options { min_support: min_support * copies, clocks: lists }
+  options = Options { min_support: min_support * copies, clocks: lists, margin }
   fields = List.filled_by(5, field_name)
   findings = miner.mine(rows, fields, cell, options).findings
   for record in every_record() {
     row = record.row()
     passes = findings.all(finding => finding.check(row, cell) != :broken)
-    expect passes == is_usual(record, samples, min_support, copies, clocks)
+    expect passes == is_usual(record, samples, min_support, copies, clocks, margin)
   }
 }

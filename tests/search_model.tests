@@ -4,7 +4,7 @@
 import big { Integer, Nat }
 import miner { Condition, Options, Rule, Term }
 
-import ./rows { Row, cell, field_name, gap, mine_rows, number }
+import ./rows { Row, cell, field_name, mine_rows, number }
 import ./tables { Trial, repetitive_trial_for, trial_for }
 
 data Group { condition: Condition?, rows: List<Row>, clocks: List<List<Text>> }
@@ -41,8 +41,22 @@ fn groups_of(rows: [Row], options: Options) -> List<Group> {
     .sorted_by(group => -group.rows.size)
 }
 
+// The high bound for these values. Their low bound is its mirror image.
+fn top_of(values: [i128], margin: Int) -> Integer {
+  sorted = values.sorted()
+  (low, high) = (sorted[0], sorted[sorted.size - 1])
+  room = (high - low) * (margin / 100) + ((high - low) * (margin % 100) + 99) / 100
+  Integer.from_i128(if high <= 0 { min(high + room, 0) } else { high + room })
+}
+
+fn bottom_of(values: [i128], margin: Int) -> Integer { top_of(values.map(n => -n), margin).neg() }
+
+fn nearest_int(n: Integer) -> Int {
+  n.to_int() else if n.sign() < 0 { Int.min_value() } else { Int.max_value() }
+}
+
 // Everything but the linear relations.
-fn Group.simple_rules(self, max_categories: Int) -> List<Rule> {
+fn Group.simple_rules(self, max_categories: Int, margin: Int) -> List<Rule> {
   var rules = List<Rule>()
   for field in @category_fields() {
     listed = @categories(field)
@@ -53,13 +67,14 @@ fn Group.simple_rules(self, max_categories: Int) -> List<Rule> {
   }
 
   for left in @integer_fields() {
-    values = @rows.map(row => number(row, left)).sorted()
-    if not @is_on_a_clock(left) { rules.push(:range(left, values[0], values[values.size - 1])) }
+    values = @rows.map(row => i128(number(row, left)))
+    (low, high) = (nearest_int(bottom_of(values, margin)), nearest_int(top_of(values, margin)))
+    if not @is_on_a_clock(left) { rules.push(:range(left, low, high)) }
     for right in @integer_fields() {
       share_a_clock = @clocks.any(clock => clock.has(left) and clock.has(right))
       if share_a_clock and left < right {
-        gaps = @rows.map(row => i128(number(row, right)) - number(row, left)).sorted()
-        rules.push(gap(right, left, gaps[0], gaps[gaps.size - 1]))
+        gaps = @rows.map(row => i128(number(row, right)) - number(row, left))
+        rules.push(:gap(right, left, bottom_of(gaps, margin), top_of(gaps, margin)))
       }
 
       if not share_a_clock and (@is_on_a_clock(left) or @is_on_a_clock(right)) { continue }
@@ -186,6 +201,10 @@ test "with clocks, it proposes just those that no move can break" (seed: u32) {
   expect_proposals(trial.with_clocks(seed))
 }
 
+test "with a margin, each range and gap is wider by just that much" (seed: u32) {
+  expect_proposals(each(trial_for(seed), trial_for(seed).with_clocks(seed)).with_margin(seed))
+}
+
 fn expect_proposals(trial: Trial) {
   options = Options { ..trial.options, keep_redundant: true }
   findings = mine_rows(trial.rows, options).findings
@@ -211,7 +230,7 @@ fn expect_proposals(trial: Trial) {
       }
     }
 
-    expected = group.simple_rules(options.max_categories)
+    expected = group.simple_rules(options.max_categories, options.margin)
     expect simple.size == expected.size and expected.all(rule => simple.has(rule))
     sets = group.related_sets(options.max_linear_fields).keys()
     expect related.sorted() == sets.filter(fields => not group.is_chance(fields)).sorted()

@@ -70,6 +70,13 @@ pub fn Trial.with_clocks(self, seed: u32) -> Trial {
   Trial { rows, options: Options { ..@options, clocks } }
 }
 
+// Gives it a margin, which may be anything from 1% to the most there can be.
+pub fn Trial.with_margin(self, seed: u32) -> Trial {
+  var rng = random.new(seed +% 3)
+  margin = 1 + rng.below(pick(edit rng, [3, 30, 30, 300, Int.max_value()]))
+  Trial { rows: @rows, options: Options { ..@options, margin } }
+}
+
 // One sample with a few of another's values, or with numbers that are off by one.
 pub fn nearly_a_sample(edit rng: Rng, rows: [Row]) -> Row {
   other = rows[rng.below(rows.size)]
