@@ -77,6 +77,7 @@ fn main() {
   }
 
   time_clocks(edit rng)
+  time_margins(edit rng)
 }
 
 fn one_clock(first: Size, count: Size) -> Options {
@@ -112,5 +113,42 @@ fn time_clocks(edit rng: Rng) {
     100,
     (row, column) => :integer(row + delays[row % 3 * 100 + column]),
     one_clock(0, 100),
+  )
+}
+
+// Wider bounds imply less, so pruning has to look further for each finding.
+fn time_margins(edit rng: Rng) {
+  wide = Options { margin: 200 }
+  time(
+    "many groups with a margin",
+    100_000,
+    8,
+    (row, column) => if column == 0 { :category("c{row / 10}") } else { :integer(rng.below(1000)) },
+    wide,
+  )
+
+  time(
+    "all ordered with a margin",
+    100,
+    1400,
+    (_, column) => :integer(column * 10 + rng.below(15)),
+    Options { margin: 100_000 },
+  )
+
+  slopes = List.filled_by(1400, _ => rng.below(Int.max_value() / 16))
+  time(
+    "every pair related with a margin",
+    10,
+    slopes.size,
+    (row, column) => :integer((1 + row % 3) * slopes[column]),
+    Options { margin: 10 },
+  )
+
+  time(
+    "all gaps with a margin",
+    100,
+    1400,
+    (row, column) => :integer(row + column * 10 + rng.below(15)),
+    Options { ..one_clock(0, 1400), margin: 100_000 },
   )
 }

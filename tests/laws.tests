@@ -1,7 +1,7 @@
 // The rules in NOTES.md, tried on generated samples with any Ints and any options.
 
 import json
-import miner { Options }
+import miner { Options, Percentage }
 import random
 
 import ./rows { Row, cell, mine_rows, row_of }
@@ -24,6 +24,7 @@ data Settings {
   max_linear_fields: Few,
   max_categories: Few,
   keep_redundant: Bool,
+  margin: Percentage?,
 }
 
 fn Settings.options(self) -> Options {
@@ -33,6 +34,7 @@ fn Settings.options(self) -> Options {
     max_linear_fields: @max_linear_fields,
     max_categories: @max_categories,
     keep_redundant: @keep_redundant,
+    margin: @margin else 0,
   }
 }
 
@@ -87,6 +89,7 @@ test "a report is complete just when its cap was enough" (samples: Samples, sett
 test "dropping what's redundant doesn't change which records are flagged" (seed: u32) {
   var trial = if each(false, true) { repetitive_trial_for(seed) } else { trial_for(seed) }
   if each(false, true) { trial = trial.with_clocks(seed) }
+  if each(false, true) { trial = trial.with_margin(seed) }
   kept = mine_rows(trial.rows, trial.options).findings
   all = mine_rows(trial.rows, Options { ..trial.options, keep_redundant: true }).findings
   expect kept == all.filter(finding => kept.has(finding))
@@ -97,4 +100,32 @@ test "dropping what's redundant doesn't change which records are flagged" (seed:
     expect miner.violations(kept, row, cell).is_empty()
       == miner.violations(all, row, cell).is_empty()
   }
+}
+
+test "a larger margin flags no more, and changes nothing in the search" (seed: u32) {
+  trial = each(trial_for(seed), trial_for(seed).with_clocks(seed))
+  var rng = random.new(seed)
+  options = Options { ..trial.options, max_candidates: each(rng.below(200), Int.max_value()) }
+  margins = [0, 1 + rng.below(20), trial.with_margin(seed).options.margin].sorted()
+  reports = margins.map(margin => mine_rows(trial.rows, Options { ..options, margin }))
+  for report in reports {
+    expect report.candidates_tried == reports[0].candidates_tried
+    expect report.is_complete == reports[0].is_complete
+  }
+
+  for _ in 0..100 {
+    row = nearly_a_sample(edit rng, trial.rows)
+    passes = reports.map(report => miner.violations(report.findings, row, cell).is_empty())
+    expect passes.is_sorted()
+  }
+}
+
+test "a negative amount is flagged whatever the margin, if no sample had one" (
+  amounts: List<u32>,
+  margin: Percentage,
+) {
+  sign = each(1, -1)
+  rows = (amounts + [7]).map(amount => row_of([sign * amount]))
+  findings = mine_rows(rows, Options { min_support: 1, margin }).findings
+  expect miner.violations(findings, row_of([-sign]), cell).size == 1
 }

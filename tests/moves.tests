@@ -30,7 +30,8 @@ fn moved(edit rng: Rng, row: Row, clocks: [List<Text>]) -> Row {
 }
 
 test "moving each sample by its own amount changes nothing in the report" (seed: u32) {
-  trial = clocked_trial_for(seed, each(false, true))
+  var trial = clocked_trial_for(seed, each(false, true))
+  if each(false, true) { trial = trial.with_margin(seed) }
   var rng = random.new(seed)
   options = Options {
     ..trial.options,
@@ -44,7 +45,8 @@ test "moving each sample by its own amount changes nothing in the report" (seed:
 }
 
 test "moving a record changes no verdict, and no sample is flagged" (seed: u32) {
-  trial = clocked_trial_for(seed, each(false, true))
+  var trial = clocked_trial_for(seed, each(false, true))
+  if each(false, true) { trial = trial.with_margin(seed) }
   findings = mine_rows(trial.rows, Options { ..trial.options, keep_redundant: true }).findings
   for row in trial.rows { expect miner.violations(findings, row, cell).is_empty() }
 

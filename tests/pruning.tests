@@ -176,7 +176,8 @@ fn container_of(finding: Finding) -> Condition? {
 }
 
 test "no rule is kept both for a category and for one that it's found to lie within" (seed: u32) {
-  trial = each(trial_for(seed), trial_for(seed).with_clocks(seed))
+  var trial = each(trial_for(seed), trial_for(seed).with_clocks(seed))
+  if each(false, true) { trial = trial.with_margin(seed) }
   found = mine_rows(trial.rows, trial.options).findings
   all = mine_rows(trial.rows, Options { ..trial.options, keep_redundant: true }).findings
   for link in all {
@@ -209,7 +210,7 @@ test "no ordering is kept on a clock, and no gap whose two fields are related" (
 }
 
 test "no gap is kept that an earlier group around its own has, dropped or not" (seed: u32) {
-  trial = trial_for(seed).with_clocks(seed)
+  trial = each(trial_for(seed), trial_for(seed).with_margin(seed)).with_clocks(seed)
   found = mine_rows(trial.rows, trial.options).findings
   all = mine_rows(trial.rows, Options { ..trial.options, keep_redundant: true }).findings
   for at, finding in all {
@@ -250,7 +251,7 @@ fn fields_above(start: Str, rules: [Rule]) -> Set<(Text, Bool)> {
 }
 
 test "no ordering is kept that follows from a chain of earlier ones" (seed: u32) {
-  trial = trial_for(seed)
+  trial = each(trial_for(seed), trial_for(seed).with_margin(seed))
   found = mine_rows(trial.rows, trial.options).findings
   for at, finding in found {
     :ordering(left, right, is_strict) = finding.rule else continue
