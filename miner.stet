@@ -72,12 +72,20 @@ pub fn mine<Record, E>(
     }
   }
 
-  // Any record that passes the findings also passes all that the search proposed, once widened.
+  // A record passes the findings just when it passes all that the search proposed, once widened.
+  // So `a_larger_margin_flags_no_more` holds of the report too, whatever is dropped from it.
   claim if succeeds {
     search.propose.calls.size == 1 and every search.propose(_, _, _, _, _) returned proposed {
       every record: AnyRecord {
-        if record.passes(result.findings) { record.passes(with_margin(proposed, options.margin)) }
+        record.passes(result.findings) == record.passes(with_margin(proposed, options.margin))
       }
+    }
+  }
+
+  // Every finding has its margin.
+  claim if succeeds {
+    every search.propose(_, _, _, _, _) returned proposed {
+      every finding in result.findings { with_margin(proposed, options.margin).has(finding) }
     }
   }
 
@@ -160,8 +168,12 @@ fn report_on(values: Table, clocks: Clocks, options: Options) -> Report {
   claim search.propose.calls.size == 1
   claim every search.propose(_, _, _, _, _) returned proposed {
     every record: AnyRecord {
-      if record.passes(result.findings) { record.passes(with_margin(proposed, options.margin)) }
+      record.passes(result.findings) == record.passes(with_margin(proposed, options.margin))
     }
+  }
+
+  claim every search.propose(_, _, _, _, _) returned proposed {
+    every finding in result.findings { with_margin(proposed, options.margin).has(finding) }
   }
 
   claim every search.propose(_, _, _, _, _) returned proposed {
