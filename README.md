@@ -7,7 +7,7 @@ What seems always to be true of these records? Give `mine` some samples, their f
     issued < due (60 samples)
     when kind is "export": tax = 0 (20 samples)
 
-Findings are plain data that you can run against new records, or save as JSON. **They're guesses about anything that you didn't sample.** A range, above all, is only as wide as the samples, so put dates and counters on [clocks](#clocks).
+Findings are plain data that you can run against new records, or save as JSON. **They're guesses about anything that you didn't sample.** A range, above all, is only as wide as the samples, so give it a [margin](#margins), and put dates and counters on [clocks](#clocks).
 
 ## Using it
 Add this folder to your project with `stet add DIR local/miner`. This program learns how a function behaves, and then checks a wrong answer:
@@ -64,6 +64,7 @@ An accessor may fail, and its failure is passed on to you. A `Finding` has a `su
 | `max_categories` | 16 | The most categories that one finding lists. A field with more can still be a condition. |
 | `keep_redundant` | false | Also returns what follows from other findings. Set it if you'll discard some by hand. |
 | `clocks` | `[]` | Lists of integer fields that move on together. See [Clocks](#clocks). |
+| `margin` | 0 | Widens each range and gap at both ends by this whole percentage of its width. It can't be negative. See [Margins](#margins). |
 
 A candidate is one set of fields in one group of samples. The search takes all of the samples first, and then each category from the largest down. In each it tries single fields, then pairs, then larger sets. bench/main.stet times it: a million samples of 12 fields take about 2 seconds. With up to 1,000 samples, a million candidates take a few seconds, or 20 if nearly all of the fields are related. The cap counts candidates and not time: single fields, pairs and findings each take a pass over their samples, and a million sets of about ten fields take most of a minute. A relation among four or more fields with few values may take a pass too, so with `max_linear_fields` at 8, 100,000 samples of 20 two-valued fields can take half a minute.
 
@@ -103,7 +104,7 @@ fn main() {
 It prints just `day 461 breaks 14 <= due - issued <= 60 (12 samples)`.
 
 - A field on a clock gets no range, even if it's constant, and is only ordered against fields of its own clock.
-- Each pair of fields on one clock gets a *gap*: the narrowest bounds on their difference. The one that comes first among your fields is subtracted.
+- Each pair of fields on one clock gets a *gap*: the narrowest bounds on their difference, before any margin. The one that comes first among your fields is subtracted.
 - Only *balanced* linear relations are found, in which the coefficients of each clock's fields add up to 0, as in `fee = 80*end - 80*start`. Only a smaller balanced relation, or a constant field that's on no clock, keeps a set of fields from giving one. So `due = issued + terms` is found even if every sample was issued on one day.
 - A gap belongs to its pair's candidate, so clocks change neither `candidates_tried` nor `is_complete`. Like any finding, it takes a pass over its samples, and a clock of 100 fields has 4,950 gaps, so mining 100,000 samples of them can take 20 seconds.
 
@@ -114,6 +115,33 @@ The order of the clocks, or within one, makes no difference. A name that's repea
 | `:unknown_field` | isn't among your fields. This fails even with no samples. |
 | `:on_two_clocks` | is on another clock too. This fails even with no samples. |
 | `:holds_categories` | holds only categories. If it holds both kinds, that's still a `MixedField`. |
+
+## Margins
+A range ends exactly at your smallest and largest samples, so a good invoice that's one cent above them is flagged. `margin` leaves some room. These twelve amounts run from 100 to 210, a width of 110, so a margin of 10% adds 11 at each end:
+
+```stet
+import local/miner { Options, Value }
+
+fn field_of(net: Int, _field: Str) -> Value { :integer(net) }
+
+fn main() {
+  samples = List.filled_by(12, i => 100 + 10 * i)
+  report = miner.mine(samples, ["net"], field_of, Options { margin: 10 })
+  for net in [221, 222] {
+    for finding in miner.violations(report.findings, net, field_of) {
+      Console.print("{net} breaks {finding}")
+    }
+  }
+}
+```
+
+It prints just `222 breaks 89 <= net <= 221 (12 samples)`.
+
+- Each range and each gap, conditional or not, is widened by that percentage of its own width, rounded up. One with equal bounds stays as it is. Lists of categories, orderings and linear relations get no margin.
+- No bound crosses zero: a low bound of 0 or more stops at 0, and so does a high bound of 0 or less. With a margin of 200, the example's range is `0 <= net <= 430`.
+- The widened bounds are the finding's own. They're what's shown, saved and checked, so checking needs no option.
+- A larger margin never flags a record that a smaller one passes. Support, `candidates_tried` and `is_complete` don't change.
+- Redundancy is judged by the widened bounds, so you may get more findings. `14 <= due - issued <= 60` implies `issued < due`, but with a margin of 50 the gap starts at 0, and the ordering is kept.
 
 ## Saving and loading findings
 ```stet
@@ -151,11 +179,13 @@ Subtler redundancy may remain, and which does can depend on the order of the fie
 The proofs are checked with an Int standing for your record type, and for any accessor that has no side effects. They take the claims of Stet's own libraries as given.
 
 **Proved**
-- A record that passes the findings that `mine` returns also passes all that the search proposed, whatever values the record holds. With `keep_redundant`, you get just what was proposed.
+- A record passes the findings that `mine` returns just when it passes all that the search proposed, with the margin added, whatever values the record holds. Each finding that you get is one of those, and with `keep_redundant` you get them all.
+- The margin moves each bound of a range or a gap by just the amount given above, however large the numbers are, except that a range stops at the ends of the Ints. It takes no bound across zero, and changes nothing else in a finding. A margin of 0 changes nothing at all.
+- Given what the search proposed, a larger margin never flags a record that a smaller one passes. That the search is the same for every margin is only tested.
 - `check` gives the verdict that exact arithmetic does, however large the numbers are. `violations` returns every broken finding and no other, in order. Both are for a record whose accessor can read each field that the findings name.
 - Each list of categories in a report is sorted.
 - Moving a record, by any amount, doesn't change the verdict of a finding that's balanced on that clock: a list, a range of a field that isn't on it, a gap or an ordering with both fields on it or neither, or a balanced relation. That `mine` returns only such findings is checked on every call.
-- Given two fields' values in a group, their gap has the narrowest bounds on the exact difference. Which pairs get one is only tested.
+- Given two fields' values in a group, the gap that the search proposes has the narrowest bounds on the exact difference. Which pairs get one is only tested.
 - Given a group's values in a field, the search lists their categories unless there are more than `max_categories`, or there are two or more and none repeats. That a report has just those lists, less the redundant ones, is only tested.
 - `candidates_tried` is never above the cap, and a report is only incomplete if it reached the cap.
 - Given a group's integer fields, the search tries every pair and every larger set up to `max_linear_fields`, unless the cap stops it, and counts each set that it tries. What it finds in a set of fields is only tested.
@@ -171,11 +201,11 @@ These are the 2 calls of `panic` that `stet add` reports. Only a bug in the mine
 
 **Only tested**
 - The order of the samples makes no difference to the report as a whole. Nor does moving them, or the order of the clocks.
-- The search finds every rule that it should, with or without `keep_redundant` and clocks. On generated tables of up to ten fields, it proposes just what a plain model does, and in a small world, the findings flag just the records that a model does. Examples go up to 200,000 samples, 100 fields, 30,000 categories and a relation among 12 fields.
+- The search finds every rule that it should, with or without `keep_redundant`, clocks and a margin. On generated tables of up to ten fields, it proposes just what a plain model does, and in a small world, the findings flag just the records that a model does. Examples go up to 200,000 samples, 100 fields, 30,000 categories and a relation among 12 fields.
 - A linear relation is withheld as chance just when the rule above says so.
 - `mine` reads every field that you name, and fails only for a mixed field, for a bad clock or with your accessor's failure. A failure names the right field and fault.
-- `candidates_tried` is the right total, whatever the clocks, and a report says so when the search stopped early.
+- `candidates_tried` is the right total, whatever the clocks and the margin, and a report says so when the search stopped early.
 - The kinds of redundancy above really are dropped.
 - The wording and JSON of findings, that strict loading refuses an unknown key, and the time that mining takes.
 
-Adding the package to a project proves its indexes and sums again, which can take a minute. slow/importer.sh tests that and the example of clocks, and the gate doesn't run it.
+Adding the package to a project proves its indexes and sums again, which can take a minute. slow/importer.sh tests that and the examples of clocks and margins, and the gate doesn't run it.

@@ -40,7 +40,13 @@ test "$(out/main)" = "reading input of abs
 0 <= input <= 9 (10 samples), from 10 reads"
 echo "The package can be imported."
 
-sed -n '/^## Clocks/,/^```$/p' "$package/README.md" | sed '1,/^```stet/d;$d' > src/main.stet
-stet release
-test "$(out/main)" = "day 461 breaks 14 <= due - issued <= 60 (12 samples)"
-echo "The README's example of clocks runs."
+# Takes the title of a section of the README, and what its example should print.
+run_example() {
+  sed -n "/^## $1/,/^\`\`\`\$/p" "$package/README.md" | sed '1,/^```stet/d;$d' > src/main.stet
+  stet release
+  test "$(out/main)" = "$2"
+  echo "The README's example in $1 runs."
+}
+
+run_example Clocks "day 461 breaks 14 <= due - issued <= 60 (12 samples)"
+run_example Margins "222 breaks 89 <= net <= 221 (12 samples)"
