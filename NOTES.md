@@ -18,7 +18,7 @@ None.
 12. Clocks and the margin change neither `candidates_tried` nor `is_complete`.
 13. Findings that I've already saved still load, and give the same verdicts.
 14. A larger margin never flags a record that a smaller one passes.
-15. With a margin of 0, each range and each gap ends exactly at my samples, and the option costs no time.
+15. With a margin of 0, each range and each gap ends exactly at my samples, and mining takes no longer for the option.
 16. A margin never takes a bound across zero, so I still hear of a negative amount if no sample had one.
 
 ## Other rules that a user would notice

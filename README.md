@@ -141,7 +141,7 @@ It prints just `222 breaks 89 <= net <= 221 (12 samples)`.
 - No bound crosses zero: a low bound of 0 or more stops at 0, and so does a high bound of 0 or less. With a margin of 200, the example's range is `0 <= net <= 430`.
 - The widened bounds are the finding's own. They're what's shown, saved and checked, so checking needs no option.
 - A larger margin never flags a record that a smaller one passes. Support, `candidates_tried` and `is_complete` don't change.
-- Redundancy is judged by the widened bounds, so you may get more findings. `14 <= due - issued <= 60` implies `issued < due`, but with a margin of 50 the gap starts at 0, and the ordering is kept.
+- Redundancy is judged by the widened bounds, so you may get more findings. `14 <= due - issued <= 60` implies `issued < due`, but with a margin of 50 the gap starts at 0, and the ordering is kept. Orderings that come back take time too: with 1,400 related fields, a margin that brought back 440,000 of them took mining from 17 seconds to about a minute.
 
 ## Saving and loading findings
 ```stet
