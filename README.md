@@ -176,27 +176,33 @@ A finding is only dropped if it follows from those that come before it in the re
 Subtler redundancy may remain, and which does can depend on the order of the fields. The range of a total that's named before its parts is kept, even if theirs imply it. So is a list of categories that only follows from others that are each over 64 times as long.
 
 ## What's proved, and what isn't
+`mine` works in three stages. A *search* proposes findings for each *group*, which is all of the samples or those of one category. Then the margin is added, and last the redundant findings are dropped. Most of the proofs are about the last two stages, and about checking records. **That the search proposes every rule that it should is only tested.**
+
 The proofs are checked with an Int standing for your record type, and for any accessor that has no side effects. They take the claims of Stet's own libraries as given.
 
 **Proved**
-- A record passes the findings that `mine` returns just when it passes all that the search proposed, with the margin added, whatever values the record holds. Each finding that you get is one of those, and with `keep_redundant` you get them all.
-- The margin moves each bound of a range or a gap by just the amount given above, however large the numbers are, except that a range stops at the ends of the Ints. It takes no bound across zero, and changes nothing else in a finding. A margin of 0 changes nothing at all.
-- Given what the search proposed, a larger margin never flags a record that a smaller one passes. That the search is the same for every margin is only tested.
+- Dropping redundant findings loses nothing. Any record passes the findings that you get just when it passes all that the search proposed, with the margin added. Each finding that you get is one of those, and with `keep_redundant` you get them all.
+- The margin moves each bound of a range or a gap by just the amount given under [Margins](#margins), however large the numbers are, except that a range stops at the smallest or largest Int. It takes no bound across zero, and changes nothing else in a finding. A margin of 0 changes nothing at all.
+- A larger margin never flags a record that a smaller one passes, as long as the search proposes the same findings for both. That it does is only tested.
 - `check` gives the verdict that exact arithmetic does, however large the numbers are. `violations` returns every broken finding and no other, in order. Both are for a record whose accessor can read each field that the findings name.
+- Moving a record, by any amount, doesn't change the verdict of a finding that's *balanced* on that clock. That means a list of categories, a range of a field that isn't on the clock, a gap or an ordering with both fields on it or neither, or a relation in which the coefficients of the clock's fields add up to 0.
 - Each list of categories in a report is sorted.
-- Moving a record, by any amount, doesn't change the verdict of a finding that's balanced on that clock: a list, a range of a field that isn't on it, a gap or an ordering with both fields on it or neither, or a balanced relation. That `mine` returns only such findings is checked on every call.
-- Given two fields' values in a group, the gap that the search proposes has the narrowest bounds on the exact difference. Which pairs get one is only tested.
-- Given a group's values in a field, the search lists their categories unless there are more than `max_categories`, or there are two or more and none repeats. That a report has just those lists, less the redundant ones, is only tested.
-- `candidates_tried` is never above the cap, and a report is only incomplete if it reached the cap.
-- Given a group's integer fields, the search tries every pair and every larger set up to `max_linear_fields`, unless the cap stops it, and counts each set that it tries. What it finds in a set of fields is only tested.
+- `candidates_tried` is never above `max_candidates`, and a report is only incomplete if it reached that cap.
 - No index is out of range and no sum overflows. `mine` and `violations` end, if your accessor does.
-- `check` and `violations` never panic, and `mine` can only do so at the two checks below. That's proved for records that are Maps of any values, so it leaves out your own accessor, as well as running out of memory, or of stack in the `big` library's arithmetic.
+- `check` and `violations` never panic, and `mine` can only do so if one of the checks below fails. That's proved for records that are Maps of any values. It leaves out your own accessor, and running out of memory, or of stack in the `big` library's arithmetic. It also leaves out building your `Options`, which panics on a number that isn't allowed, such as a negative `margin`.
+
+**Proved of single steps in the search**
+
+That each step is run on the right fields and samples, and that the search passes on its answer, is only tested.
+- Before any margin, a gap has the narrowest bounds on the exact difference of its two fields.
+- A field's categories are listed, unless there are more than `max_categories`, or there are two or more and none repeats.
+- Every pair of a group's integer fields is tried and counted, and so is every larger set up to `max_linear_fields`, unless the cap stops the search. What's found in a set is only tested.
 
 **Checked on every call**
 
-These are the 2 calls of `panic` that `stet add` reports. Only a bug in the miner could reach one, and that none does is only tested, with integers up to the ends of their range.
-- Every sample passes every finding, and a finding's support is the number of samples that meet its condition, which is at least your threshold. It's proved that `mine` can't return anything else, but not that the search only proposes such findings.
-- Every finding is balanced on each of your clocks. Again, it's proved that `mine` can't return any other, but not that the search never proposes one.
+`mine` checks its own work, and panics if a check fails, so it's proved never to return a report that breaks these rules. Only a bug in the miner could cause that panic. That none does is only tested, with integers up to the ends of their range. These checks are the 2 calls of `panic` that `stet add` reports.
+- Every sample passes every finding. A finding's support is the number of samples that meet its condition, and is at least `min_support`.
+- Every finding is balanced on each of your clocks, so moving a record changes no verdict.
 - Each division in solving for a relation, or in using one, leaves no remainder.
 
 **Only tested**
