@@ -72,6 +72,11 @@ pub fn mine<Record, E>(
     }
   }
 
+  // A condition always leaves out some sample.
+  claim if succeeds {
+    every finding in result.findings { finding.condition is none or finding.support < samples.size }
+  }
+
   // A record passes the findings just when it passes all that the search proposed, once widened.
   // So `a_larger_margin_flags_no_more` holds of the report too, whatever is dropped from it.
   claim if succeeds {
@@ -159,6 +164,10 @@ fn report_on(values: Table, clocks: Clocks, options: Options) -> Report {
   proved require clocks.are(options.clocks)
   claim every finding in result.findings {
     values.bears_out(finding) and finding.support >= options.min_support
+  }
+
+  claim every finding in result.findings {
+    finding.condition is none or finding.support < values.size
   }
 
   claim every finding in result.findings {

@@ -106,6 +106,9 @@ pub type Groups = Map<Condition?, List<Size>>
 pub fn Table.groups(self, min_support: Int) -> Groups {
   claim every condition, rows in result { rows.size >= min_support and @is_group(condition, rows) }
 
+  // A category with every row would only repeat the search of them all, at the others' expense.
+  claim every condition, rows in result { condition is none or rows.size < @size }
+
   all_rows = List.filled_by(@size, row => Size(row))
   var groups = List<(Condition?, List<Size>)>()
   if @size >= min_support { groups.push((none, all_rows)) }

@@ -3,8 +3,9 @@
 import miner { Options, Value }
 import random
 
-import ./rows { Row, labeled, row_of }
+import ./rows { Row, field_name, labeled, row_of }
 import ./sheets { Sheet }
+import ./tables { trial_for }
 
 fn sale(currency: Str, kind: Str, tax: Int) -> Row { labeled(currency, []) + labeled(kind, [tax]) }
 
@@ -78,4 +79,20 @@ test "five fields that never vary don't crowd out a wide table's conditional rul
   report = sheet.mine()
   expect report.is_complete and report.candidates_tried == 500_266
   expect report.findings.any(found => "{found}" == `when kind is "export": tax = 0 (20 samples)`)
+}
+
+test "adding such a field to any table adds just its own list, for one candidate each" (seed: u32) {
+  trial = each(trial_for(seed), trial_for(seed).with_clocks(seed))
+  options = Options { ..trial.options, max_categories: 16, keep_redundant: true }
+  var sheet = Sheet { fields: List.filled_by(trial.rows[0].size, field_name), rows: trial.rows }
+  before = sheet.mine(options)
+
+  at = seed % (sheet.fields.size + 1)
+  sheet.fields.insert(at, "currency")
+  for edit row in sheet.rows { row.insert(at, :category("EUR")) }
+  after = sheet.mine(options)
+
+  others = after.findings.filter(finding => finding.rule is not :one_of("currency", _))
+  expect others == before.findings
+  expect after.candidates_tried - before.candidates_tried == after.findings.size - others.size
 }

@@ -25,13 +25,15 @@ fn Group.categories(self, field: Str) -> Set<Text> {
   Set.of(@rows.filter_map(row => if cell(row, field) is :category(name) { name } else { none }))
 }
 
-// The largest come first. Ties go by field, and then by category.
+// The largest come first. Ties go by field, and then by category. A category that every sample has
+// isn't one.
 fn groups_of(rows: [Row], options: Options) -> List<Group> {
   whole = Group { condition: none, rows, clocks: options.clocks }
   var groups: List<Group> = [whole]
   for field in whole.category_fields() {
     for category in whole.categories(field).keys().sorted() {
       members = rows.filter(row => cell(row, field) == :category(category))
+      if members.size == rows.size { continue }
       groups.push(Group { ..whole, condition: Condition { field, category }, rows: members })
     }
   }
