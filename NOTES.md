@@ -20,6 +20,7 @@ None.
 14. A larger margin never flags a record that a smaller one passes.
 15. With a margin of 0, each range and each gap ends exactly at my samples, and mining takes no longer for the option.
 16. A margin never takes a bound across zero, so I still hear of a negative amount if no sample had one.
+17. A category that all of my samples have is never a condition, so it takes no candidates from those that can be.
 
 ## Other rules that a user would notice
 - A value of the wrong kind in a new record breaks each rule that names its field. In a condition's field, it just doesn't meet the condition.

@@ -66,7 +66,7 @@ An accessor may fail, and its failure is passed on to you. A `Finding` has a `su
 | `clocks` | `[]` | Lists of integer fields that move on together. See [Clocks](#clocks). |
 | `margin` | 0 | Widens each range and gap at both ends by this whole percentage of its width. It can't be negative. See [Margins](#margins). |
 
-A candidate is one set of fields in one group of samples. The search takes all of the samples first, and then each category from the largest down. In each it tries single fields, then pairs, then larger sets. bench/main.stet times it: a million samples of 12 fields take about 2 seconds. With up to 1,000 samples, a million candidates take a few seconds, or 20 if nearly all of the fields are related. The cap counts candidates and not time: single fields, pairs and findings each take a pass over their samples, and a million sets of about ten fields take most of a minute. A relation among four or more fields with few values may take a pass too, so with `max_linear_fields` at 8, 100,000 samples of 20 two-valued fields can take half a minute.
+A candidate is one set of fields in one group of samples. The search takes all of the samples first, and then each category from the largest down. A category that every sample has is never a condition, so it uses no candidates, though its field is still a candidate in each group. In each group, the search tries single fields, then pairs, then larger sets. bench/main.stet times it: a million samples of 12 fields take about 2 seconds. With up to 1,000 samples, a million candidates take a few seconds, or 20 if nearly all of the fields are related. The cap counts candidates and not time: single fields, pairs and findings each take a pass over their samples, and a million sets of about ten fields take most of a minute. A relation among four or more fields with few values may take a pass too, so with `max_linear_fields` at 8, 100,000 samples of 20 two-valued fields can take half a minute.
 
 ## Clocks
 Next month's dates and invoice numbers lie outside any range that you sampled. A *clock* is a list of integer fields that move on together, and to *move* a record is to add one amount to every field of one clock. Moving a record changes no verdict, and moving your samples, each by its own amount, changes nothing in the report.
@@ -187,6 +187,7 @@ The proofs are checked with an Int standing for your record type, and for any ac
 - `check` gives the verdict that exact arithmetic does, however large the numbers are. `violations` returns every broken finding and no other, in order. Both are for a record whose accessor can read each field that the findings name.
 - Moving a record, by any amount, doesn't change the verdict of a finding that's *balanced* on that clock. That means a list of categories, a range of a field that isn't on the clock, a gap or an ordering with both fields on it or neither, or a relation in which the coefficients of the clock's fields add up to 0.
 - Each list of categories in a report is sorted.
+- A category that every sample has is never a finding's condition.
 - `candidates_tried` is never above `max_candidates`, and a report is only incomplete if it reached that cap.
 - No index is out of range and no sum overflows. `mine` and `violations` end, if your accessor does.
 - `check` and `violations` never panic, and `mine` can only do so if one of the checks below fails. That's proved for records that are Maps of any values. It leaves out your own accessor, and running out of memory, or of stack in the `big` library's arithmetic. It also leaves out building your `Options`, which panics on a number that isn't allowed, such as a negative `margin`.

@@ -30,7 +30,7 @@ pub fn propose(
   for condition, rows in groups {
     (single, numbers) = search_single_fields(table, condition, rows, clocks, options, edit budget)
     rules = (single + search_field_sets(numbers, options, edit budget)).sorted_by(
-      rule => preference(rule, groups)
+      rule => preference(rule, table, groups)
     )
     for rule in take rules { found.push(Finding { condition, rule, support: rows.size }) }
   }
@@ -41,10 +41,9 @@ pub fn propose(
 // Of two rules that say the same thing, pruning keeps the earlier, so exact ones go first.
 // Before those come the categories that contain this group, with the smallest first, because
 // pruning then knows a country's currency by the time that it gets to a city's.
-fn preference(rule: Rule, groups: Groups) -> (Int, Size) {
-  if only_category(rule) is some(outer) and groups.get(outer) is some(rows) {
-    return (0, rows.size)
-  }
+fn preference(rule: Rule, table: Table, groups: Groups) -> (Int, Size) {
+  // A category that contains a group is one itself, unless every sample has it.
+  if only_category(rule) is some(outer) { return (0, groups.get(outer)?.size else table.size) }
 
   match rule {
     :one_of(..) => (1, 0)

@@ -127,7 +127,7 @@ pub fn Table.groups(self, min_support: Int) -> Groups {
       prove all_rows == range_list(0, @size)
       prove rows == all_rows.filter(row => values[row] == category)
       prove @is_group(Condition { field, category }, rows)
-      if rows.size >= min_support { groups.push((Condition { field, category }, rows)) }
+      if min_support <= rows.size < @size { groups.push((Condition { field, category }, rows)) }
     }
   }
 
