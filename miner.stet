@@ -8,6 +8,7 @@ must only panic explicitly
 
 import ./src/any_record { AnyRecord }
 import ./src/budget { Budget }
+import ./src/checker
 import ./src/clocks as field_clocks { Clocks }
 import ./src/findings
 import ./src/moves { is_balanced }
@@ -29,6 +30,7 @@ pub type Condition = findings.Condition
 pub type Rule = findings.Rule
 pub type Term = findings.Term
 pub type Verdict = findings.Verdict
+pub type Checker = checker.Checker
 pub type Options = search_options.Options
 pub type MixedField = table.MixedField
 pub type BadClock = field_clocks.BadClock
@@ -210,7 +212,8 @@ fn report_on(values: Table, clocks: Clocks, options: Options) -> Report {
   Report { findings: found, candidates_tried: budget.spent, is_complete: not budget.has_refused }
 }
 
-// Returns the findings that a record breaks, in the order that they were given.
+// Returns the findings that a record breaks, in the order that they were given. It looks at every
+// finding, so for many records, make a Checker.
 pub fn violations<Record, E>(
   checks: [Finding],
   record: Record,
