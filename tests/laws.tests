@@ -5,7 +5,7 @@ import miner { Options, Percentage }
 import random
 
 import ./rows { Row, cell, mine_rows, row_of }
-import ./tables { nearly_a_sample, repetitive_trial_for, trial_for }
+import ./tables { chained_trial_for, nearly_a_sample, repetitive_trial_for, trial_for }
 
 type Label = red | green | blue
 type Few = Int where 0 <= it <= 5
@@ -87,7 +87,7 @@ test "a report is complete just when its cap was enough" (samples: Samples, sett
 }
 
 test "dropping what's redundant doesn't change which records are flagged" (seed: u32) {
-  var trial = if each(false, true) { repetitive_trial_for(seed) } else { trial_for(seed) }
+  var trial = each(repetitive_trial_for(seed), trial_for(seed), chained_trial_for(seed))
   if each(false, true) { trial = trial.with_clocks(seed) }
   if each(false, true) { trial = trial.with_margin(seed) }
   kept = mine_rows(trial.rows, trial.options).findings

@@ -1,7 +1,7 @@
 import miner { Condition, Finding, Options, Rule, Value }
 
 import ./rows { Row, labeled, mine_rows, row_of, statements }
-import ./tables { trial_for }
+import ./tables { chained_trial_for, trial_for }
 
 fn kept(rows: [Row]) -> List<Text> { statements(mine_rows(rows, Options { min_support: 3 })) }
 
@@ -251,12 +251,19 @@ fn fields_above(start: Str, rules: [Rule]) -> Set<(Text, Bool)> {
 }
 
 test "no ordering is kept that follows from a chain of earlier ones" (seed: u32) {
-  trial = each(trial_for(seed), trial_for(seed).with_margin(seed))
+  var trial = if each(false, true) { chained_trial_for(seed) } else { trial_for(seed) }
+  if each(false, true) { trial = trial.with_margin(seed) }
   found = mine_rows(trial.rows, trial.options).findings
+  all = mine_rows(trial.rows, Options { ..trial.options, keep_redundant: true }).findings
   for at, finding in found {
     :ordering(left, right, is_strict) = finding.rule else continue
-    earlier =
-      found[..at].filter(other => other.condition is none or other.condition == finding.condition)
+    containers = all.filter(link => link.condition == finding.condition).filter_map(container_of)
+    earlier = found[..at].filter(
+      other => other.condition == finding.condition
+        or other.condition is none
+        or (other.condition is some(outer) and containers.has(outer))
+    )
+
     above = fields_above(left, earlier.map(other => other.rule))
     expect not above.has((right, true)) and (is_strict or not above.has((right, false)))
   }

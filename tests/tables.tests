@@ -3,7 +3,7 @@
 import miner { Options, Value }
 import random { Rng }
 
-import ./rows { Row, cell, column_of, field_name, number }
+import ./rows { Row, cell, column_of, field_name, mine_rows, number, row_of }
 
 pub data Trial { rows: List<Row>, options: Options }
 
@@ -44,6 +44,45 @@ pub fn repetitive_trial_for(seed: u32) -> Trial {
   }
 
   trial
+}
+
+// The integer fields, in some order, are a chain in the rows that have all three "in" categories.
+// Each link also holds in one of those categories, or everywhere, and many are ties in the third,
+// which lies within the other two. The cap may stop the search partway through a group.
+pub fn chained_trial_for(seed: u32) -> Trial {
+  var rng = random.new(seed)
+  owners = List.filled_by(3 + rng.below(5), _ => rng.below(4))
+  least_steps = owners.map(_ => rng.below(2) * rng.below(2))
+  are_tied = least_steps.map(least => least == 0 and rng.chance(0.8))
+  var order = List.filled_by(owners.size + 4, at => at)
+  rng.shuffle(edit order)
+
+  rows = List.filled_by(40, n => {
+    is_in = [n % 5 is 0 | 1 | 2, n % 5 is 0 | 1 | 3, n % 5 == 0, true]
+    var numbers: List<Int> = [rng.below(1000)]
+    for link, owner in owners {
+      step = if is_in[2] and are_tied[link] {
+        0
+      } else if is_in[owner] {
+        least_steps[link] + rng.below(5)
+      } else {
+        rng.between(-40, 5)
+      }
+
+      numbers.push(numbers[link] + step)
+    }
+
+    values =
+      is_in[..3].map(flag => Value.category(if flag { "in" } else { "out" })) + row_of(numbers)
+    order.map(at => values[at])
+  })
+
+  var options = Options { min_support: 5, max_linear_fields: pick(edit rng, [0, 2, 3]) }
+  if rng.chance(0.3) {
+    options.max_candidates = mine_rows(rows, options).candidates_tried - rng.below(25)
+  }
+
+  Trial { rows, options }
 }
 
 // Puts most of the integer fields on up to three clocks.
