@@ -167,7 +167,7 @@ A withheld finding needn't follow from those that you get, and nothing is droppe
 
 ## What's dropped as redundant
 A finding is only dropped if it follows from those that come before it in the report. These are looked for:
-- An ordering that follows from a chain of others, from ranges that don't overlap, or from the gap of its two fields.
+- An ordering that follows from a chain of others, from ranges that don't overlap, or from the gap of its two fields. A chain can have any length, whatever the order of the fields, and a link may be an ordering that was itself dropped, as `a <= b` is for `b = a`.
 - A linear relation that's a combination of other relations and constant fields.
 - A gap that follows from a relation between its two fields.
 - The simpler cases of a range, a gap or an ordering that follows from ranges and relations, as `net <= total` does from `total = net + tax` and `0 <= tax`.

@@ -3,6 +3,7 @@
 import big { Integer }
 
 import ./any_record { AnyRecord }
+import ./chains { Chains }
 import ./equations { Equations }
 import ./exact_sum { ExactSum }
 import ./findings { Rule }
@@ -19,8 +20,7 @@ pub type Facts {
   categories: Map<Text, List<Categories>> = Map(),
   // A field that's here is known to be an integer.
   bounds: Map<Text, Bounds> = Map(),
-  // For each field, the fields that are at least as large, and whether they're strictly larger.
-  larger: Map<Text, Map<Text, Bool>> = Map(),
+  chains: Chains = Chains(),
   // For each field, the least that another can exceed it by, which may be negative.
   margins: Map<Text, Map<Text, Integer>> = Map(),
   equations: Equations = Equations(),
@@ -29,7 +29,7 @@ pub type Facts {
 pub spec fn Facts.describe(self, record: AnyRecord) -> Bool {
   are_allowed(@categories, record)
     and are_within(@bounds, record)
-    and are_ordered(@larger, record)
+    and @chains.describe(record)
     and have_margins(@margins, record)
     and @equations.describe(record)
 }
@@ -48,16 +48,6 @@ spec fn are_within(bounds: Map<Text, Bounds>, record: AnyRecord) -> Bool {
   every field, known in bounds {
     record.has_integer(field) and known.low <= record.number(field) <= known.high
   }
-}
-
-spec fn are_ordered(larger: Map<Text, Map<Text, Bool>>, record: AnyRecord) -> Bool {
-  every left, above in larger {
-    every right, is_strict in above { is_below(record, left, right, is_strict) }
-  }
-}
-
-spec fn is_below(record: AnyRecord, left: Str, right: Str, is_strict: Bool) -> Bool {
-  has_margin(record, left, right, if is_strict { 1 } else { 0 })
 }
 
 spec fn have_margins(margins: Map<Text, Map<Text, Integer>>, record: AnyRecord) -> Bool {
@@ -89,10 +79,7 @@ pub fn Facts.assume(edit self, rule: Rule) {
       @narrow(field, low, high)
       if low == high { @equations.add(Form.of_field(1, field, -i128(low))) }
     }
-    :ordering(left, right, is_strict) => {
-      edit known_strict = @larger.get_or_insert(left, Map()).get_or_insert(right, false)
-      known_strict = known_strict or is_strict
-    }
+    :ordering(left, right, is_strict) => @chains.add(left, right, is_strict)
     :linear(terms, constant) => {
       for term in terms {
         invariant every record: AnyRecord {
@@ -155,7 +142,7 @@ pub fn Facts.imply(self, rule: Rule) -> Bool {
     :range(field, low, high) => @bounds.has(field)
       and @make_positive(Form.of_field(1, field, 1 - i128(low)))
       and @make_positive(Form.of_field(-1, field, 1 + i128(high)))
-    :ordering(left, right, is_strict) => @have_chain(left, right, is_strict)
+    :ordering(left, right, is_strict) => @chains.imply(left, right, is_strict)
       or @keep_margin(left, right, Integer.from_int(Int(is_strict)))
     :linear(terms, constant) => terms.all(term => @bounds.has(term.field))
       and @equations.cancel(Form.of_equation(terms, constant))
@@ -177,23 +164,6 @@ fn Facts.leave_only(self, field: Str, allowed: Set<Text>) -> Bool {
   shortest = lists.min_by(list => list.size) else return false
   shortest.size <= max_list_ratio * allowed.size
     and shortest.all(name => allowed.has(name) or lists.any(list => not list.has(name)))
-}
-
-// Looks for a chain of one or two orderings. That's enough for longer chains too, as long as short
-// steps come first and the orderings that they imply are assumed as well.
-fn Facts.have_chain(self, left: Str, right: Str, must_be_strict: Bool) -> Bool {
-  claim every record: AnyRecord {
-    if result and @describe(record) { is_below(record, left, right, must_be_strict) }
-  }
-
-  above_left = @larger.get(left) else return false
-  if above_left.get(right) is some(is_strict) and (is_strict or not must_be_strict) { return true }
-
-  above_left.any(
-    (middle, is_first_strict) => @larger.get(middle) is some(above_middle)
-      and above_middle.get(right) is some(is_second_strict)
-      and (is_first_strict or is_second_strict or not must_be_strict)
-  )
 }
 
 // Whether left + margin <= right.
