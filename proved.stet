@@ -1,7 +1,7 @@
 // Claims that need a caller. A user's accessor may panic, so these use one that can't, on records
 // that can hold any values. Nothing here runs.
 
-import ./miner { BadClock, Finding, MixedField, Options, Report, Value }
+import ./miner { BadClock, Checker, Finding, MixedField, Options, Report, Value }
 import ./src/divisors { exact_quotient }
 
 pub type Record = Map<Text, Value>
@@ -14,6 +14,12 @@ pub fn checking_never_crashes(findings: [Finding], record: Record) -> List<Findi
   miner.violations(findings, record, field_of)
 }
 
+pub fn a_checker_never_crashes(findings: List<Finding>, record: Record) -> List<Finding> {
+  claim never panics
+
+  Checker(findings).violations(record, field_of)
+}
+
 // The two functions that are let off each have one `panic`, which tests the miner's own work. The
 // recursion is in big's arithmetic.
 pub fn mining_never_crashes(samples: [Record], fields: [Str], options: Options) -> Report
@@ -23,7 +29,7 @@ pub fn mining_never_crashes(samples: [Record], fields: [Str], options: Options) 
   miner.mine(samples, fields, field_of, options)
 }
 
-// A generic function's claims are only proved for the calls that the package makes. These two have
+// A generic function's claims are only proved for the calls that the package makes. These have
 // them proved for any accessor, even one that fails.
 
 pub data Unreadable {}
@@ -43,4 +49,12 @@ pub fn violations_with_any_accessor(
   accessor: fn(Int, Str) -> Value fails Unreadable,
 ) -> List<Finding> fails Unreadable {
   miner.violations(findings, record, accessor)
+}
+
+pub fn checker_with_any_accessor(
+  checker: Checker,
+  record: Int,
+  accessor: fn(Int, Str) -> Value fails Unreadable,
+) -> List<Finding> fails Unreadable {
+  checker.violations(record, accessor)
 }
