@@ -114,19 +114,7 @@ fn make_due(edit due: Heap<Size>, positions: [Size]) {
     is_queue(due.items())
   }
 
-  for added, at in positions {
-    invariant every other: Size {
-      due.items().has(other) == ((old due).items().has(other) or positions[..added].has(other))
-    }
-
-    invariant if is_queue((old due).items())
-        and positions.strictly_sorted(is_earlier)
-        and every other in positions { not (old due).items().has(other) } {
-      is_queue(due.items())
-    }
-
-    due.push(at, is_earlier)
-  }
+  for at in positions { due.push(at, is_earlier) }
 }
 
 // Runs the findings that are due before `end`, and adds the positions of those that are broken.
