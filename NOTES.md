@@ -21,6 +21,8 @@ None.
 15. With a margin of 0, each range and each gap ends exactly at my samples, and mining takes no longer for the option.
 16. A margin never takes a bound across zero, so I still hear of a negative amount if no sample had one.
 17. A category that all of my samples have is never a condition, so it takes no candidates from those that can be.
+18. A Checker gives a record just what `violations` does, for any findings: the same ones in the same order, or the same failure. It asks my accessor for no other field, and other categories' findings don't slow it down.
+19. Whatever the order of my fields, I never get an ordering that follows from a chain of earlier ones, each unconditional, or of its own category, or of one that's found to contain it, unless I set `keep_redundant`.
 
 ## Other rules that a user would notice
 - A value of the wrong kind in a new record breaks each rule that names its field. In a condition's field, it just doesn't meet the condition.

@@ -44,6 +44,7 @@ Its last line is `broken: when sign is "negative": output = -input (10 samples)`
 |-|-|
 | `mine(samples, fields, accessor, options)` | A `Report` with `findings`, `candidates_tried` and `is_complete`. It fails with `MixedField` if a field has both integers and categories, and with `BadClock` if a clock names a field that it can't have. |
 | `violations(findings, record, accessor)` | The findings that a record breaks. |
+| `Checker(findings)`, and then `checker.violations(record, accessor)` | The same, but much faster for many records. See [Batches](#batches). |
 | `finding.check(record, accessor)` | `:holds`, `:broken`, or `:not_applicable` if the record doesn't meet the finding's condition. |
 
 An accessor may fail, and its failure is passed on to you. A `Finding` has a `support` count, an optional `condition` (a field and a category) and one of these as its `rule`:
@@ -67,6 +68,43 @@ An accessor may fail, and its failure is passed on to you. A `Finding` has a `su
 | `margin` | 0 | Widens each range and gap at both ends by this whole percentage of its width. It can't be negative. See [Margins](#margins). |
 
 A candidate is one set of fields in one group of samples. The search takes all of the samples first, and then each category from the largest down. A category that every sample has is never a condition, so it uses no candidates, though its field is still a candidate in each group. In each group, the search tries single fields, then pairs, then larger sets. bench/main.stet times it: a million samples of 12 fields take about 2 seconds. With up to 1,000 samples, a million candidates take a few seconds, or 20 if nearly all of the fields are related. The cap counts candidates and not time: single fields, pairs and findings each take a pass over their samples, and a million sets of about ten fields take most of a minute. A relation among four or more fields with few values may take a pass too, so with `max_linear_fields` at 8, 100,000 samples of 20 two-valued fields can take half a minute.
+
+## Batches
+`violations` looks at every finding for each record. To check many records, make a `Checker` once, which only looks at the findings that apply:
+
+```stet
+import local/miner { Checker, Value }
+
+data Invoice { vendor: Text, amount: Int }
+
+fn field_of(invoice: Invoice, field: Str) -> Value {
+  match field {
+    "vendor" => :category(invoice.vendor)
+    "amount" => :integer(invoice.amount)
+    else => panic("an invoice has no field {field}")
+  }
+}
+
+fn main() {
+  samples = List.filled_by(200_000, i => {
+    Invoice { vendor: "V{i / 20}", amount: 1000 * (i / 20) + i % 20 }
+  })
+
+  checker = Checker(miner.mine(samples, ["vendor", "amount"], field_of).findings)
+  for invoice in samples + [Invoice { vendor: "V7", amount: 7020 }] {
+    for finding in checker.violations(invoice, field_of) {
+      Console.print("{invoice.amount} breaks {finding}")
+    }
+  }
+}
+```
+
+It prints just `7020 breaks when vendor is "V7": 7000 <= amount <= 7019 (20 samples)`, in well under a second.
+
+- A record gets just what `violations` gives it: the same findings in the order that you gave them, repeats included, or the same failure. That's so for any findings, even those that you've loaded, edited or reordered.
+- The accessor is asked for no field that `violations` wouldn't ask for. It's asked less often, so it should give the same answer each time.
+- A record's time depends on the findings that apply to it, and on how many different fields the conditions name, but not on how many other categories have findings.
+- A Checker has its own copy of the findings, which you can read as `checker.findings`. If you change yours, make a new one.
 
 ## Clocks
 Next month's dates and invoice numbers lie outside any range that you sampled. A *clock* is a list of integer fields that move on together, and to *move* a record is to add one amount to every field of one clock. Moving a record changes no verdict, and moving your samples, each by its own amount, changes nothing in the report.
@@ -185,12 +223,13 @@ The proofs are checked with an Int standing for your record type, and for any ac
 - The margin moves each bound of a range or a gap by just the amount given under [Margins](#margins), however large the numbers are, except that a range stops at the smallest or largest Int. It takes no bound across zero, and changes nothing else in a finding. A margin of 0 changes nothing at all.
 - A larger margin never flags a record that a smaller one passes, as long as the search proposes the same findings for both. That it does is only tested.
 - `check` gives the verdict that exact arithmetic does, however large the numbers are. `violations` returns every broken finding and no other, in order. Both are for a record whose accessor can read each field that the findings name.
+- A `Checker` returns just the findings that `check` calls broken, in order and with their repeats, whenever `check` has a verdict for each of them.
 - Moving a record, by any amount, doesn't change the verdict of a finding that's *balanced* on that clock. That means a list of categories, a range of a field that isn't on the clock, a gap or an ordering with both fields on it or neither, or a relation in which the coefficients of the clock's fields add up to 0.
 - Each list of categories in a report is sorted.
 - A category that every sample has is never a finding's condition.
 - `candidates_tried` is never above `max_candidates`, and a report is only incomplete if it reached that cap.
-- No index is out of range and no sum overflows. `mine` and `violations` end, if your accessor does.
-- `check` and `violations` never panic, and `mine` can only do so if one of the checks below fails. That's proved for records that are Maps of any values. It leaves out your own accessor, and running out of memory, or of stack in the `big` library's arithmetic. It also leaves out building your `Options`, which panics on a number that isn't allowed, such as a negative `margin`.
+- No index is out of range and no sum overflows. `mine`, `violations` and a Checker's `violations` end, if your accessor does.
+- `check`, `violations` and a `Checker` never panic, and `mine` can only do so if one of the checks below fails. That's proved for records that are Maps of any values. It leaves out your own accessor, and running out of memory, or of stack in the `big` library's arithmetic. It also leaves out building your `Options`, which panics on a number that isn't allowed, such as a negative `margin`.
 
 **Proved of single steps in the search**
 
@@ -211,8 +250,9 @@ That each step is run on the right fields and samples, and that the search passe
 - The search finds every rule that it should, with or without `keep_redundant`, clocks and a margin. On generated tables of up to ten fields, it proposes just what a plain model does, and in a small world, the findings flag just the records that a model does. Examples go up to 200,000 samples, 100 fields, 30,000 categories and a relation among 12 fields.
 - A linear relation is withheld as chance just when the rule above says so.
 - `mine` reads every field that you name, and fails only for a mixed field, for a bad clock or with your accessor's failure. A failure names the right field and fault.
-- `candidates_tried` is the right total, whatever the clocks and the margin, and a report says so when the search stopped early.
+- `candidates_tried` is the right total, whatever the clocks, the margin and the fields that never vary, and a report says so when the search stopped early.
+- A `Checker` fails just as `violations` does, asks for no other fields, and spends nothing on other categories' findings.
 - The kinds of redundancy above really are dropped.
 - The wording and JSON of findings, that strict loading refuses an unknown key, and the time that mining takes.
 
-Adding the package to a project proves its indexes and sums again, which can take a minute. slow/importer.sh tests that and the examples of clocks and margins, and the gate doesn't run it.
+Adding the package to a project proves its indexes and sums again, which can take a minute. slow/importer.sh tests that and the examples of batches, clocks and margins, and the gate doesn't run it.

@@ -1,6 +1,7 @@
-// Times the miner on tables of several shapes. The wide ones reach the default cap.
+// Times the miner on tables of several shapes, and a Checker on a batch. The wide tables reach the
+// default cap.
 
-import miner { Options, Value }
+import miner { Checker, Options, Value }
 import random { Rng }
 
 // `make` is given a row and a column.
@@ -78,6 +79,8 @@ fn main() {
 
   time_clocks(edit rng)
   time_margins(edit rng)
+  time_chains(edit rng)
+  time_a_batch(edit rng)
 }
 
 fn one_clock(first: Size, count: Size) -> Options {
@@ -150,5 +153,42 @@ fn time_margins(edit rng: Rng) {
     1400,
     (row, column) => :integer(row + column * 10 + rng.below(15)),
     Options { ..one_clock(0, 1400), margin: 100_000 },
+  )
+}
+
+// Each field is below all those of the next layer, so a search for a chain would have far to go.
+fn time_chains(edit rng: Rng) {
+  for layers in [3, 14] {
+    time(
+      "{layers} ordered layers",
+      40,
+      1400,
+      (row, column) => :integer(row * 100_000 + column % layers * 100 + rng.below(100)),
+    )
+  }
+}
+
+data Invoice { vendor: Text, amounts: List<Int> }
+
+fn field_of(invoice: Invoice, field: Str) -> Value {
+  if field == "vendor" {
+    :category(invoice.vendor)
+  } else {
+    :integer(invoice.amounts[field[0] - 'a'])
+  }
+}
+
+fn time_a_batch(edit rng: Rng) {
+  invoices = List.filled_by(200_000, n => {
+    Invoice { vendor: "V{n / 20}", amounts: List.filled_by(5, _ => rng.below(1_000_000)) }
+  })
+
+  findings = miner.mine(invoices, ["vendor", "a", "b", "c", "d", "e"], field_of).findings
+  start = Clock.monotonic()
+  checker = Checker(findings)
+  flagged = invoices.count(invoice => not checker.violations(invoice, field_of).is_empty())
+  elapsed = Clock.monotonic() - start
+  Console.print(
+    "a batch of {invoices.size}: {flagged} flagged by {findings.size} findings in {elapsed.ms()} ms"
   )
 }

@@ -1,6 +1,6 @@
 // An invoice importer that learns from past invoices, and flags the new ones that look unusual.
 
-import miner { Options, Value }
+import miner { Checker, Options, Value }
 
 data Invoice { kind: Text, net: Int, tax: Int, total: Int, issued: Int, due: Int }
 
@@ -55,8 +55,9 @@ fn main() {
   ]
 
   Console.print("")
+  checker = Checker(report.findings)
   for index, invoice in arrivals {
-    broken = miner.violations(report.findings, invoice, field_of)
+    broken = checker.violations(invoice, field_of)
     Console.print(
       "Invoice {index + 1} looks {if broken.is_empty() { "normal" } else { "unusual" }}."
     )

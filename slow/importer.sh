@@ -14,7 +14,7 @@ stet add "$package" local/miner > added.txt 2>&1 || { cat added.txt; exit 1; }
 if grep -E 'unproved|may not terminate' added.txt; then exit 1; fi
 
 cat > src/main.stet <<'END'
-import local/miner { Value }
+import local/miner { Checker, Value }
 
 data Call { name: Text, input: Int }
 
@@ -32,12 +32,21 @@ fn main() {
   })
 
   for finding in broken { Console.print("{finding}, from {reads} reads") }
+
+  again = Checker(broken).violations(Call { name: "sign", input: 10 }, (call, field) => {
+    Console.print("reading {field} of {call.name}")
+    Value.integer(call.input)
+  })
+
+  Console.print("{again == broken}")
 }
 END
 
 stet release
 test "$(out/main)" = "reading input of abs
-0 <= input <= 9 (10 samples), from 10 reads"
+0 <= input <= 9 (10 samples), from 10 reads
+reading input of sign
+true"
 echo "The package can be imported."
 
 # Takes the title of a section of the README, and what its example should print.
@@ -48,5 +57,6 @@ run_example() {
   echo "The README's example in $1 runs."
 }
 
+run_example Batches '7020 breaks when vendor is "V7": 7000 <= amount <= 7019 (20 samples)'
 run_example Clocks "day 461 breaks 14 <= due - issued <= 60 (12 samples)"
 run_example Margins "222 breaks 89 <= net <= 221 (12 samples)"
