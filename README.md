@@ -62,10 +62,14 @@ An accessor may fail, and its failure is passed on to you. A `Finding` has a `su
 | `min_support` | 10 | Withholds a finding unless this many samples meet its condition. With fewer samples than this, nothing is found. It has to be at least 1. |
 | `max_candidates` | 1,000,000 | Stops the search. You get what it has found, and `is_complete` is false if there was more to try. |
 | `max_linear_fields` | 3 | The most fields in one linear relation. |
-| `max_categories` | 16 | The most categories that one finding lists. A field with more can still be a condition. |
-| `keep_redundant` | false | Also returns what follows from other findings. Set it if you'll discard some by hand. |
+| `max_categories` | 16 | The most categories that one finding lists. A field with more can still be a condition, but gets no list. See below. |
+| `keep_redundant` | false | Also returns what follows from other findings. Set it if you'll discard some by hand. It can be slow. See below. |
 | `clocks` | `[]` | Lists of integer fields that move on together. See [Clocks](#clocks). |
 | `margin` | 0 | Widens each range and gap at both ends by this whole percentage of its width. It can't be negative. See [Margins](#margins). |
+
+**A field with more than `max_categories` categories gets no list, and the report doesn't say so.** A category that was never seen, such as a misspelled vendor, then passes, and escapes that vendor's rules. With 20 vendors "V0" to "V19", an amount that's flagged for "V1" can pass for "v1". Raising the option catches it: with `max_categories` at 20, "v1" breaks the list of vendors.
+
+**`keep_redundant` can turn seconds into minutes.** For 5,000 loans with 120 monthly balances, each less than the last by that loan's payment, it took mining from 2 seconds to 97.
 
 A candidate is one set of fields in one group of samples. The search takes all of the samples first, and then each category from the largest down. A category that every sample has is never a condition, so it uses no candidates, though its field is still a candidate in each group. In each group, the search tries single fields, then pairs, then larger sets. bench/main.stet times it: a million samples of 12 fields take about 2 seconds. With up to 1,000 samples, a million candidates take a few seconds, or 20 if nearly all of the fields are related. The cap counts candidates and not time: single fields, pairs and findings each take a pass over their samples, and a million sets of about ten fields take most of a minute. A relation among four or more fields with few values may take a pass too, so with `max_linear_fields` at 8, 100,000 samples of 20 two-valued fields can take half a minute.
 

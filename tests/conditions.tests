@@ -1,6 +1,7 @@
 import miner { Options }
 
 import ./rows { Row, labeled, mine_rows, statements }
+import ./sheets { Sheet }
 
 // Sales have c = 2*b, refunds have c = b - 1, and there's a single gift.
 fn orders() -> List<Row> {
@@ -60,4 +61,19 @@ test "one category can decide another" {
 test "a field with too many categories to list is still a condition" {
   found = lines(Options { min_support: 4, max_categories: 0 })
   expect found.has(`when a is "sale": c = 2*b (4 samples)`)
+}
+
+test "a misspelled vendor escapes its rules, unless the vendors are few enough to list" {
+  sheet = Sheet {
+    fields: ["vendor", "amount"],
+    rows: List.filled_by(200, at => labeled("V{at / 10}", [1000 * (at / 10) + at % 10])),
+  }
+
+  expect sheet.broken_by(labeled("V1", [19_000]))
+    == [`when vendor is "V1": 1000 <= amount <= 1009 (10 samples)`]
+  expect sheet.broken_by(labeled("v1", [19_000])).is_empty()
+
+  vendors = List.filled_by(20, n => "\"V{n}\"").sorted().join(", ")
+  expect sheet.broken_by(labeled("v1", [19_000]), Options { max_categories: 20 })
+    == ["vendor is one of {vendors} (200 samples)"]
 }
