@@ -230,7 +230,6 @@ The proofs are checked with an Int standing for your record type, and for any ac
 - A `Checker` returns just the findings that `check` calls broken, in order and with their repeats, whenever `check` has a verdict for each of them.
 - Moving a record, by any amount, doesn't change the verdict of a finding that's *balanced* on that clock. That means a list of categories, a range of a field that isn't on the clock, a gap or an ordering with both fields on it or neither, or a relation in which the coefficients of the clock's fields add up to 0.
 - Each list of categories in a report is sorted.
-- A category that every sample has is never a finding's condition.
 - `candidates_tried` is never above `max_candidates`, and a report is only incomplete if it reached that cap.
 - No index is out of range and no sum overflows. `mine`, `violations` and a Checker's `violations` end, if your accessor does.
 - `check`, `violations` and a `Checker` never panic, and `mine` can only do so if one of the checks below fails. That's proved for records that are Maps of any values. It leaves out your own accessor, and running out of memory, or of stack in the `big` library's arithmetic. It also leaves out building your `Options`, which panics on a number that isn't allowed, such as a negative `margin`.
@@ -246,6 +245,7 @@ That each step is run on the right fields and samples, and that the search passe
 
 `mine` checks its own work, and panics if a check fails, so it's proved never to return a report that breaks these rules. Only a bug in the miner could cause that panic. That none does is only tested, with integers up to the ends of their range. These checks are the 2 calls of `panic` that `stet add` reports.
 - Every sample passes every finding. A finding's support is the number of samples that meet its condition, and is at least `min_support`.
+- A category that every sample has is never a finding's condition.
 - Every finding is balanced on each of your clocks, so moving a record changes no verdict.
 - Each division in solving for a relation, or in using one, leaves no remainder.
 
