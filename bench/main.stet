@@ -168,22 +168,33 @@ fn time_chains(edit rng: Rng) {
   }
 }
 
-data Invoice { vendor: Text, amounts: List<Int> }
+data Invoice { vendor: Text, net: Int, tax: Int, fee: Int, weight: Int, count: Int }
+
+const fields: List<Text> = ["vendor", "net", "tax", "fee", "weight", "count"]
 
 fn field_of(invoice: Invoice, field: Str) -> Value {
-  if field == "vendor" {
-    :category(invoice.vendor)
-  } else {
-    :integer(invoice.amounts[field[0] - 'a'])
+  match field {
+    "vendor" => :category(invoice.vendor)
+    "net" => :integer(invoice.net)
+    "tax" => :integer(invoice.tax)
+    "fee" => :integer(invoice.fee)
+    "weight" => :integer(invoice.weight)
+    "count" => :integer(invoice.count)
+    else => panic("an invoice has no field {field}")
   }
 }
 
 fn time_a_batch(edit rng: Rng) {
-  invoices = List.filled_by(200_000, n => {
-    Invoice { vendor: "V{n / 20}", amounts: List.filled_by(5, _ => rng.below(1_000_000)) }
+  invoices = List.filled_by(200_000, n => Invoice {
+    vendor: "V{n / 20}",
+    net: rng.below(1_000_000),
+    tax: rng.below(1_000_000),
+    fee: rng.below(1_000_000),
+    weight: rng.below(1_000_000),
+    count: rng.below(1_000_000),
   })
 
-  findings = miner.mine(invoices, ["vendor", "a", "b", "c", "d", "e"], field_of).findings
+  findings = miner.mine(invoices, fields, field_of).findings
   start = Clock.monotonic()
   checker = Checker(findings)
   flagged = invoices.count(invoice => not checker.violations(invoice, field_of).is_empty())
