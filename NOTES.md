@@ -5,24 +5,17 @@ None.
 
 ## Rules that must always hold
 1. A record that I gave as a sample is never flagged by the findings that I got back.
-2. Shuffling my samples changes nothing in the report.
+2. Shuffling my samples changes nothing in the report. The order of my clocks, or of the names within one, makes no difference either, even to a failure.
 3. Dropping a redundant finding loses me nothing: a record that passes the findings kept would have passed the dropped ones too, with their margin. Nothing is dropped for the sake of a finding that's withheld, or that a clock rules out.
-4. A finding's support is the number of my samples that meet its condition, and it's never below my threshold.
-5. The search never tries more candidates than I allow, and tells me if it stopped early.
-6. Huge integers never cause a crash, a false finding or a wrong verdict.
-7. I never get a list of two or more categories unless one of them occurs twice among the samples that meet its condition.
-8. I never get a linear relation among k fields unless the samples that meet its condition show more than k combinations of values in them, or its coefficients in lowest terms are all 1 or -1. Combinations that differ only by moves count as one.
-9. Nothing else is withheld as chance, and `keep_redundant` brings back nothing that is.
-10. Moving a record, by adding one amount to every field of a clock, never changes the verdict of a finding that was mined with that clock. Moving my samples, each by its own amount, changes nothing in the report.
-11. The order of my clocks, or of the names within one, makes no difference, even to a failure.
-12. Clocks and the margin change neither `candidates_tried` nor `is_complete`.
-13. Findings that I've already saved still load, and give the same verdicts.
-14. A larger margin never flags a record that a smaller one passes.
-15. With a margin of 0, each range and each gap ends exactly at my samples, and mining takes no longer for the option.
-16. A margin never takes a bound across zero, so I still hear of a negative amount if no sample had one.
-17. A category that all of my samples have is never a condition, so it takes no candidates from those that can be.
-18. A Checker gives a record just what `violations` does, for any findings: the same ones in the same order, or the same failure. It asks my accessor for no other field, and other categories' findings don't slow it down.
-19. Whatever the order of my fields, I never get an ordering that follows from a chain of earlier ones, each unconditional, or of its own category, or of one that's found to contain it, unless I set `keep_redundant`.
+4. Whatever the order of my fields, I never get an ordering that follows from a chain of earlier ones, each unconditional, or of its own category, or of one that's found to contain it, unless I set `keep_redundant`.
+5. A finding's support is the number of my samples that meet its condition, and it's never below my threshold.
+6. The search never tries more candidates than I allow, and tells me if it stopped early. A candidate is a set of fields in a group, whatever my clocks and margin. A category that all of my samples have is never a condition, so it takes no candidates from those that can be.
+7. Huge integers never cause a crash, a false finding or a wrong verdict.
+8. Just two kinds of finding are withheld as chance, even with `keep_redundant`, and each is judged by the samples that meet its condition. One is a list of two or more categories, none of which occurs twice. The other is a linear relation among k fields that show at most k combinations of values, unless its coefficients in lowest terms are all 1 or -1. Combinations that differ only by moves count as one.
+9. Moving a record, by adding one amount to every field of a clock, never changes the verdict of a finding that was mined with that clock. Moving my samples, each by its own amount, changes nothing in the report.
+10. Each range and each gap ends exactly at my samples, and a margin only widens it. A larger margin never flags a record that a smaller one passes, and none takes a bound across zero, so I still hear of a negative amount if no sample had one.
+11. A finding that I save loads in every later version, and gives the same verdicts.
+12. A Checker gives a record just what `violations` does, for any findings: the same ones in the same order, or the same failure. It asks my accessor for no other field, and other categories' findings don't slow it down.
 
 ## Other rules that a user would notice
 - A value of the wrong kind in a new record breaks each rule that names its field. In a condition's field, it just doesn't meet the condition.
@@ -36,5 +29,4 @@ None.
 - Findings come a group at a time, in the order that the groups are searched. Within one come the categories that contain it, from the smallest up, and then lists of categories, constants, linear relations, ranges, gaps and then orderings. A gap with equal bounds goes with the other gaps.
 - If two categories have the same samples, each contains the other, and a gap that they share is kept only for the one that's searched first.
 - A linear relation is in lowest terms, has no field that it doesn't need in order to hold and be balanced, and has a positive last coefficient.
-- Redundancy is judged by the widened bounds, so a margin can change which findings are kept. If it makes two ranges overlap, the ordering that they implied comes back.
 - A range's widened bound stops at the smallest or largest Int, which changes no verdict. A gap's bounds have no such limit.
