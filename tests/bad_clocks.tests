@@ -1,4 +1,4 @@
-import miner { BadClock, MixedField, Options }
+import miner { BadClock, MixedField, Options, Value }
 
 import ./rows { labeled, row_of }
 import ./sheets { Sheet, two_vendors }
@@ -37,6 +37,28 @@ test "a mixed field on a clock is refused as mixed" {
   var sheet = two_vendors()
   sheet.rows.push(row_of([1, 2, 3]))
   expect sheet.mine(Options { clocks: [["vendor"]] }) fails MixedField { field: "vendor" }
+}
+
+test "a mixed field is reported before a clock's categories, and an unknown name before any read" {
+  sheet = Sheet {
+    fields: ["vendor", "amount"],
+    rows: [labeled("A", [1]), [Value.category("B"), Value.category("n/a")]],
+  }
+
+  expect sheet.mine(Options { clocks: [["vendor"]] }) fails MixedField { field: "amount" }
+
+  var reads = 0
+  expect miner.mine(
+    sheet.rows,
+    sheet.fields,
+    (row, field) => {
+      reads += 1
+      sheet.cell(row, field)
+    },
+    Options { clocks: [["vendor"], ["dew"]] },
+  ) fails BadClock { field: "dew", fault: :unknown_field }
+
+  expect reads == 0
 }
 
 test "a repeated name and an empty clock aren't faults" {

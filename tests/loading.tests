@@ -1,7 +1,10 @@
 // Saved findings are loaded as README.md shows, so that a typo can't change what one means.
 
 import json
-import miner { Finding }
+import miner { Checker, Finding }
+
+import ./rows { labeled }
+import ./sheets { Sheet }
 
 fn load(saved: Str) -> List<Finding> { json.decode_strict<List<Finding>>(saved) }
 
@@ -35,4 +38,21 @@ test "an unknown key is refused in each part of a finding" {
 
 test "any findings that were saved can be loaded" (findings: List<Finding>) {
   expect load(json.encode(findings)) == findings
+}
+
+test "a checker keeps its own copy of loaded findings, even of one that nothing can pass" {
+  var loaded = load(
+    `[{"condition":{"field":"kind","category":"export"},"rule":{"range":["tax",0,0]},"support":20},`
+      + `{"rule":{"range":["tax",9,1]},"support":30}]`
+  )
+
+  checker = Checker(loaded)
+  loaded.clear()
+  lines: List<Text> = [`when kind is "export": tax = 0 (20 samples)`, "9 <= tax <= 1 (30 samples)"]
+  expect loaded.is_empty() and checker.findings.map(finding => "{finding}") == lines
+
+  sheet = Sheet { fields: ["kind", "tax"], rows: [] }
+  (tax, first_broken) = each((5, 0), (0, 1))
+  broken = checker.violations(labeled("export", [tax]), (row, field) => sheet.cell(row, field))
+  expect broken.map(finding => "{finding}") == lines[first_broken..]
 }

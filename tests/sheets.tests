@@ -6,7 +6,7 @@ import ./rows { Row, labeled, row_of }
 
 pub data Sheet { fields: List<Text>, rows: List<Row> }
 
-fn Sheet.cell(self, row: Row, field: Str) -> Value {
+pub fn Sheet.cell(self, row: Row, field: Str) -> Value {
   row[@fields.find(field) else panic("there's no {field}")]
 }
 
