@@ -10,36 +10,18 @@
 
 import big { Integer }
 
-import ./clocks { ClockId }
 import ./divisors { common_divisor, exact_quotient }
 import ./exact_sum { ExactSum }
 import ./findings { Rule, Term }
-
-// Wide enough for the sum of any list of Ints, and narrow enough that two can be subtracted.
-type Total = i128 where -(1 << 120) <= it <= 1 << 120
-
-// An integer field's values in the rows that are being searched.
-pub data Series { field: Text, clock: ClockId?, values: List<Int>, total: Total }
-  where values.size > 0
-
-pub fn Series.new(field: Str, clock: ClockId?, take values: List<Int>) -> Series {
-  require values.size > 0
-  claim result.values.size == (old values).size
-
-  total = values.sum(value => i128(value))
-  Series { field, clock, values, total }
-}
+import ./points { PointCounter }
+import ./series { Series, have_same_rows }
 
 // Remembers what it has worked out about positions in one list of Series. That's only done when a
 // candidate needs it, so that the cap limits this work too.
-pub type RelationFinder {
-  entries: Map<(Size, Size), Integer>,
-  // How many points some fields have, counted up to a limit.
-  point_counts: Map<(Axes, Size), Size>,
-}
+pub type RelationFinder { entries: Map<(Size, Size), Integer>, points: PointCounter }
 
 pub fn RelationFinder.new() -> RelationFinder {
-  RelationFinder { entries: Map(), point_counts: Map() }
+  RelationFinder { entries: Map(), points: PointCounter() }
 }
 
 // Returns the balanced relation that needs every one of the chosen fields. It's in lowest terms,
@@ -68,7 +50,7 @@ pub fn RelationFinder.relation_among(edit self, numbers: [Series], chosen: [Size
   // Any k points fit some relation among k fields, but seldom one that just adds and subtracts.
   coefficients = in_lowest_terms(weights)
   is_plain_sum = coefficients.all(coefficient => coefficient.magnitude.to_u64() == 1)
-  if not is_plain_sum and not @has_spare_point(numbers, chosen) { return none }
+  if not is_plain_sum and not @points.has_spare_point(numbers, chosen) { return none }
 
   var terms = List<Term>(), constant = ExactSum()
   for at, coefficient in coefficients {
@@ -78,84 +60,6 @@ pub fn RelationFinder.relation_among(edit self, numbers: [Series], chosen: [Size
   }
 
   :linear(terms, constant.total())
-}
-
-// What tells one point from another: some fields' values, and some pairs' differences.
-data Axes { fields: List<Size> = [], pairs: List<(Size, Size)> = [] }
-
-spec fn are_among(axes: Axes, numbers: [Series]) -> Bool {
-  (every at in axes.fields { at < numbers.size })
-    and every pair in axes.pairs { max(pair.0, pair.1) < numbers.size }
-}
-
-// Whether some related fields have more points than there are fields. A count can take a pass over
-// the rows, so to let many sets share one, it leaves out the axes that earlier ones decide. The
-// relation always decides the last.
-fn RelationFinder.has_spare_point(edit self, numbers: [Series], related: [Size]) -> Bool {
-  proved require related.size > 0 and every at in related { at < numbers.size }
-  proved require have_same_rows(numbers)
-
-  enough = related.size + 1
-  var deciding = Axes {}, points = 1
-  for done, at in related[..related.size - 1] {
-    var wider = deciding
-    if numbers[at].clock is some(clock) {
-      // A clock's fields are measured from its first, so that a move doesn't make a new point.
-      base = related[..done].first_where(earlier => numbers[earlier].clock == clock) else continue
-      wider.pairs.push((at, base))
-    } else {
-      wider.fields.push(at)
-    }
-
-    count = @point_counts.get_or_insert_by(
-      (wider, enough),
-      () => distinct_rows(numbers, wider, enough).size,
-    )
-    if count == enough { return true }
-    if count > points {
-      deciding = wider
-      points = count
-    }
-  }
-
-  false
-}
-
-// Returns a row for each different point, until it has as many as the limit.
-fn distinct_rows(numbers: [Series], axes: Axes, limit: Size) -> List<Size> {
-  proved require numbers.size > 0 and have_same_rows(numbers)
-  proved require are_among(axes, numbers)
-  claim result.size <= limit and every row in result { row < numbers[0].values.size }
-  claim every i, row in result {
-    every earlier in result[..i] { not is_same_point(numbers, axes, earlier, row) }
-  }
-
-  claim result.size == limit or every row in 0..numbers[0].values.size {
-    any found in result { is_same_point(numbers, axes, found, row) }
-  }
-
-  var rows = List<Size>()
-  for row in 0..numbers[0].values.size {
-    if rows.size == limit { break }
-    if not rows.any(earlier => is_same_point(numbers, axes, earlier, row)) { rows.push(row) }
-  }
-
-  rows
-}
-
-fn is_same_point(numbers: [Series], axes: Axes, a: Size, b: Size) -> Bool {
-  proved require are_among(axes, numbers)
-  proved require every series in numbers { max(a, b) < series.values.size }
-
-  axes.fields.all(at => numbers[at].values[a] == numbers[at].values[b])
-    and axes.pairs.all(((at, base)) => {
-      i128(numbers[at].values[a]) - numbers[base].values[a]
-        == i128(numbers[at].values[b]) - numbers[base].values[b]
-    })
-}
-
-pub spec fn have_same_rows(numbers: [Series]) -> Bool {
-  every series in numbers { series.values.size == numbers[0].values.size }
 }
 
 fn matrix_entry(a: Series, b: Series) -> Integer {

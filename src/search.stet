@@ -8,7 +8,8 @@ import ./divisors { exact_quotient }
 import ./findings { Condition, Finding, Rule }
 import ./options { Limit, Options }
 import ./pruning { only_category }
-import ./relations { RelationFinder, Series, have_same_rows }
+import ./relations { RelationFinder }
+import ./series { Series, have_same_rows }
 import ./subsets
 import ./table { Groups, Table }
 
