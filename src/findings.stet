@@ -3,6 +3,7 @@
 import big { Integer }
 import json { Json }
 
+import ./any_record { AnyRecord }
 import ./exact_sum { ExactSum }
 import ./wording
 
@@ -103,6 +104,16 @@ internal fn Rule.holds<Record, E>(
       low.compare(difference) <= 0 and difference.compare(high) <= 0
     }
   }
+}
+
+// If the rule lists just one category, this is the condition of having it.
+internal fn Rule.only_category(self) -> Condition? {
+  claim every record: AnyRecord {
+    if record.obeys(self) { record.meets(result) }
+  }
+
+  :one_of(field, categories) = self else return none
+  if categories.size == 1 { Condition { field, category: categories.key_at(0) } } else { none }
 }
 
 // The claims throughout the package are written in terms of these definitions, whose arithmetic is

@@ -93,17 +93,8 @@ fn Pruner.assume(edit self, rule: Rule) {
   }
 
   @local.assume(rule)
-  if only_category(rule) is some(implied) and @by_category.get(implied) is some(rules) {
+  if rule.only_category() is some(implied) and @by_category.get(implied) is some(rules) {
     for (field, allowed) in rules.lists { @local.assume_listed(field, allowed) }
     for inherited in rules.others { @local.assume(inherited) }
   }
-}
-
-pub fn only_category(rule: Rule) -> Condition? {
-  claim every record: AnyRecord {
-    if record.obeys(rule) { record.meets(result) }
-  }
-
-  :one_of(field, categories) = rule else return none
-  if categories.size == 1 { Condition { field, category: categories.key_at(0) } } else { none }
 }

@@ -7,8 +7,8 @@ import ./clocks { Clocks }
 import ./divisors { exact_quotient }
 import ./findings { Condition, Finding, Rule }
 import ./options { Limit, Options }
-import ./pruning { only_category }
 import ./relations { RelationFinder }
+import ./report_order { Ordering, in_report_order }
 import ./series { Series, have_same_rows }
 import ./subsets
 import ./table { Groups, Table }
@@ -30,30 +30,12 @@ pub fn propose(
   var found = List<Finding>()
   for condition, rows in groups {
     (single, numbers) = search_single_fields(table, condition, rows, clocks, options, edit budget)
-    rules = (single + search_field_sets(numbers, options, edit budget)).sorted_by(
-      rule => preference(rule, table, groups)
-    )
+    (joint, orderings) = search_field_sets(numbers, options, edit budget)
+    rules = in_report_order(single + joint, orderings, groups)
     for rule in take rules { found.push(Finding { condition, rule, support: rows.size }) }
   }
 
   found
-}
-
-// Of two rules that say the same thing, pruning keeps the earlier, so exact ones go first.
-// Before those come the categories that contain this group, with the smallest first, because
-// pruning then knows a country's currency by the time that it gets to a city's.
-fn preference(rule: Rule, table: Table, groups: Groups) -> (Int, Size) {
-  // A category that contains a group is one itself, unless every sample has it.
-  if only_category(rule) is some(outer) { return (0, groups.get(outer)?.size else table.size) }
-
-  match rule {
-    :one_of(..) => (1, 0)
-    :range(_, low, high) if low == high => (2, 0)
-    :linear(..) => (3, 0)
-    :range(..) => (4, 0)
-    :gap(..) => (5, 0)
-    :ordering(..) => (6, 0)
-  }
 }
 
 // Returns the rules about one field, and the values of the integer fields that were reached.
@@ -89,10 +71,16 @@ fn search_single_fields(
   (rules, numbers)
 }
 
-// Returns the linear relations, gaps and orderings, trying smaller sets of fields first.
-fn search_field_sets(numbers: [Series], options: Options, edit budget: Budget) -> List<Rule> {
+// Returns the linear relations and gaps, and then the orderings. Smaller sets of fields are tried
+// first.
+fn search_field_sets(
+  numbers: [Series],
+  options: Options,
+  edit budget: Budget,
+) -> (List<Rule>, List<Ordering>) {
   proved require have_same_rows(numbers)
-  claim every rule in result { rule is not :one_of(..) }
+  claim every rule in result.0 { rule is not :one_of(..) }
+  claim every ordering in result.1 { ordering.rule is not :one_of(..) }
 
   // Unless the cap stops it, every pair is tried, and every larger set that the caller allows.
   claim every set: List<Size> {
@@ -118,9 +106,7 @@ fn search_field_sets(numbers: [Series], options: Options, edit budget: Budget) -
     search.try_every_set(numbers, size, edit budget)
   }
 
-  // If a < b < c, this puts a < c after the two orderings that imply it.
-  search.orderings.sort_by(ordering => ordering.total_gap)
-  take search.relations + take search.gaps + search.orderings.map(ordering => ordering.rule)
+  (take search.relations + take search.gaps, take search.orderings)
 }
 
 // What has been found so far among the integer fields of one group.
@@ -187,13 +173,19 @@ fn SetSearch.try_set(edit self, numbers: [Series], chosen: [Size]) {
   // Two fields can only be compared if they move together, or neither moves.
   if chosen is [a, b] and numbers[a].clock == numbers[b].clock {
     if numbers[a].clock is not none { @gaps.push(gap_of(numbers[b], numbers[a])) }
-    if ordering_of(numbers[a], numbers[b]) is some(found) { @orderings.push(found) }
-    if ordering_of(numbers[b], numbers[a]) is some(found) { @orderings.push(found) }
+    @try_ordering(numbers[a], numbers[b])
+    @try_ordering(numbers[b], numbers[a])
   }
 
   if chosen.size <= @max_linear_fields and @finder.relation_among(numbers, chosen) is some(rule) {
     @relations.push(rule)
   }
+}
+
+fn SetSearch.try_ordering(edit self, left: Series, right: Series) {
+  proved require left.values.size == right.values.size
+
+  if ordering_of(left, right) is some(rule) { @orderings.push(Ordering(rule, left, right)) }
 }
 
 fn range_of(series: Series) -> Rule {
@@ -295,14 +287,12 @@ fn categories_of(field: Str, values: [Text], rows: [Size], options: Options) -> 
   :one_of(field, Set.of(seen.keys().sorted()))
 }
 
-data Ordering { rule: Rule, total_gap: i128 }
-
 // The strongest of left < right and left <= right that holds.
-fn ordering_of(left: Series, right: Series) -> Ordering? {
+fn ordering_of(left: Series, right: Series) -> Rule? {
   proved require left.values.size == right.values.size
   claim (result is not none) == every row, value in left.values { value <= right.values[row] }
-  claim if result is some(found) {
-    found.rule is :ordering(lower, upper, strict)
+  claim if result is some(rule) {
+    rule is :ordering(lower, upper, strict)
       and lower == left.field
       and upper == right.field
       and strict == every row, value in left.values { value < right.values[row] }
@@ -314,8 +304,5 @@ fn ordering_of(left: Series, right: Series) -> Ordering? {
     if value == right.values[row] { is_strict = false }
   }
 
-  Ordering {
-    rule: :ordering(left.field, right.field, is_strict),
-    total_gap: right.total - left.total,
-  }
+  :ordering(left.field, right.field, is_strict)
 }
