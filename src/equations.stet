@@ -3,18 +3,19 @@
 import ./any_record { AnyRecord }
 import ./forms { Form, have_same_sign }
 
-// No later row mentions this one's pivot.
-data Row { pivot: Text, zero: Form }
+// An equation that's used to eliminate one field, its pivot. No later one mentions that field.
+data Pivoted { pivot: Text, zero: Form }
 
-// `stated` has the independent equations as they were given, and `rows` has them in echelon form.
-pub type Equations { pub readonly stated: List<Form>, rows: List<Row> }
+// `stated` has the independent equations as they were given, and `echelon` has them in echelon
+// form.
+pub type Equations { pub readonly stated: List<Form>, echelon: List<Pivoted> }
 
 pub spec fn Equations.describe(self, record: AnyRecord) -> Bool {
   (every zero in @stated { zero.at(record) == 0 })
-    and every row in @rows { row.zero.at(record) == 0 }
+    and every equation in @echelon { equation.zero.at(record) == 0 }
 }
 
-pub fn Equations.new() -> Equations { Equations { stated: [], rows: [] } }
+pub fn Equations.new() -> Equations { Equations { stated: [], echelon: [] } }
 
 pub fn Equations.add(edit self, take zero: Form) {
   claim every record: AnyRecord {
@@ -23,7 +24,7 @@ pub fn Equations.add(edit self, take zero: Form) {
 
   reduced = @reduce(zero)
   last = reduced.terms.last() else return
-  @rows.push(Row { pivot: last.field, zero: reduced })
+  @echelon.push(Pivoted { pivot: last.field, zero: reduced })
   @stated.push(zero)
 }
 
@@ -44,8 +45,8 @@ pub fn Equations.reduce(self, form: Form) -> Form {
   }
 
   var reduced = form
-  for row in @rows {
-    if reduced.eliminate(row.pivot, row.zero) is some(simpler) { reduced = simpler }
+  for equation in @echelon {
+    if reduced.eliminate(equation.pivot, equation.zero) is some(simpler) { reduced = simpler }
   }
 
   reduced

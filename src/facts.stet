@@ -22,7 +22,7 @@ pub type Facts {
   bounds: Map<Text, Bounds> = Map(),
   chains: Chains = Chains(),
   // For each field, the least that another can exceed it by, which may be negative.
-  margins: Map<Text, Map<Text, Integer>> = Map(),
+  least_differences: Map<Text, Map<Text, Integer>> = Map(),
   equations: Equations = Equations(),
 }
 
@@ -30,7 +30,7 @@ pub spec fn Facts.describe(self, record: AnyRecord) -> Bool {
   are_allowed(@categories, record)
     and are_within(@bounds, record)
     and @chains.describe(record)
-    and have_margins(@margins, record)
+    and have_least_differences(@least_differences, record)
     and @equations.describe(record)
 }
 
@@ -50,16 +50,19 @@ spec fn are_within(bounds: Map<Text, Bounds>, record: AnyRecord) -> Bool {
   }
 }
 
-spec fn have_margins(margins: Map<Text, Map<Text, Integer>>, record: AnyRecord) -> Bool {
-  every left, others in margins {
-    every right, margin in others { has_margin(record, left, right, margin.value()) }
+spec fn have_least_differences(
+  least_differences: Map<Text, Map<Text, Integer>>,
+  record: AnyRecord,
+) -> Bool {
+  every left, others in least_differences {
+    every right, least in others { has_least_difference(record, left, right, least.value()) }
   }
 }
 
-spec fn has_margin(record: AnyRecord, left: Str, right: Str, margin: Int) -> Bool {
+spec fn has_least_difference(record: AnyRecord, left: Str, right: Str, least: Int) -> Bool {
   record.has_integer(left)
     and record.has_integer(right)
-    and record.number(left) + margin <= record.number(right)
+    and record.number(left) + least <= record.number(right)
 }
 
 pub fn Facts.new() -> Facts {
@@ -92,8 +95,8 @@ pub fn Facts.assume(edit self, rule: Rule) {
       @equations.add(Form.of_equation(terms, constant))
     }
     :gap(field, base, low, high) => {
-      @assume_margin(base, field, low)
-      @assume_margin(field, base, high.neg())
+      @assume_least_difference(base, field, low)
+      @assume_least_difference(field, base, high.neg())
     }
   }
 }
@@ -106,15 +109,15 @@ pub fn Facts.assume_listed(edit self, field: Str, allowed: Categories) {
   @categories.get_or_insert(field, []).push(allowed)
 }
 
-fn Facts.assume_margin(edit self, left: Str, right: Str, margin: Integer) {
+fn Facts.assume_least_difference(edit self, left: Str, right: Str, least: Integer) {
   claim every record: AnyRecord {
-    if (old self).describe(record) and has_margin(record, left, right, margin.value()) {
+    if (old self).describe(record) and has_least_difference(record, left, right, least.value()) {
       @describe(record)
     }
   }
 
-  edit known = @margins.get_or_insert(left, Map()).get_or_insert(right, margin)
-  if margin.compare(known) > 0 { known = margin }
+  edit known = @least_differences.get_or_insert(left, Map()).get_or_insert(right, least)
+  if least.compare(known) > 0 { known = least }
 }
 
 fn Facts.narrow(edit self, field: Str, low: Int, high: Int) {
@@ -143,11 +146,11 @@ pub fn Facts.imply(self, rule: Rule) -> Bool {
       and @make_positive(Form.of_field(1, field, 1 - i128(low)))
       and @make_positive(Form.of_field(-1, field, 1 + i128(high)))
     :ordering(left, right, is_strict) => @chains.imply(left, right, is_strict)
-      or @keep_margin(left, right, Integer.from_int(Int(is_strict)))
+      or @imply_least_difference(left, right, Integer.from_int(Int(is_strict)))
     :linear(terms, constant) => terms.all(term => @bounds.has(term.field))
       and @equations.cancel(Form.of_equation(terms, constant))
     :gap(field, base, low, high) =>
-      @keep_margin(base, field, low) and @keep_margin(field, base, high.neg())
+      @imply_least_difference(base, field, low) and @imply_least_difference(field, base, high.neg())
   }
 }
 
@@ -166,17 +169,19 @@ fn Facts.leave_only(self, field: Str, allowed: Set<Text>) -> Bool {
     and shortest.all(name => allowed.has(name) or lists.any(list => not list.has(name)))
 }
 
-// Whether left + margin <= right.
-fn Facts.keep_margin(self, left: Str, right: Str, margin: Integer) -> Bool {
+// Whether right - left has to be at least this much.
+fn Facts.imply_least_difference(self, left: Str, right: Str, least: Integer) -> Bool {
   claim every record: AnyRecord {
-    if result and @describe(record) { has_margin(record, left, right, margin.value()) }
+    if result and @describe(record) { has_least_difference(record, left, right, least.value()) }
   }
 
-  if @margins.get(left)?.get(right) is some(known) and known.compare(margin) >= 0 { return true }
+  if @least_differences.get(left)?.get(right) is some(known) and known.compare(least) >= 0 {
+    return true
+  }
 
   @bounds.has(left)
     and @bounds.has(right)
-    and @make_positive(Form.of_difference(right, left, margin.neg().add_int(1)))
+    and @make_positive(Form.of_difference(right, left, least.neg().add_int(1)))
 }
 
 // Tries the bounds on the form as it is, after using all of the equations, and after using just

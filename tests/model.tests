@@ -106,8 +106,8 @@ fn fits(record: Sample, group: [Sample], copies: Int, clocks: Clocks, margin: In
 
     for j, m in record.numbers {
       if clocks[i] != clocks[j] { continue }
-      gaps = group.map(sample => sample.numbers[i] - sample.numbers[j])
-      if clocks[i] is not none and is_too_high(n - m, gaps, margin) { return false }
+      differences = group.map(sample => sample.numbers[i] - sample.numbers[j])
+      if clocks[i] is not none and is_too_high(n - m, differences, margin) { return false }
 
       if n >= m and group.all(sample => sample.numbers[i] < sample.numbers[j]) { return false }
       if n > m and group.all(sample => sample.numbers[i] <= sample.numbers[j]) { return false }

@@ -75,8 +75,8 @@ fn Group.simple_rules(self, max_categories: Int, margin: Int) -> List<Rule> {
     for right in @integer_fields() {
       share_a_clock = @clocks.any(clock => clock.has(left) and clock.has(right))
       if share_a_clock and left < right {
-        gaps = @rows.map(row => i128(number(row, right)) - number(row, left))
-        rules.push(:gap(right, left, bottom_of(gaps, margin), top_of(gaps, margin)))
+        differences = @rows.map(row => i128(number(row, right)) - number(row, left))
+        rules.push(:gap(right, left, bottom_of(differences, margin), top_of(differences, margin)))
       }
 
       if not share_a_clock and (@is_on_a_clock(left) or @is_on_a_clock(right)) { continue }

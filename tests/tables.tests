@@ -169,8 +169,8 @@ fn pattern(edit rng: Rng, height: Size, earlier: [List<Int>]) -> List<Int> {
     0 => {}
     1 => for edit value in values { value = pick(edit rng, extremes) }
     2 => if rng.choice(earlier) is some(lower) {
-      least_gap = rng.below(2)
-      values = lower.map(n => n +% least_gap +% rng.below(4))
+      least_step = rng.below(2)
+      values = lower.map(n => n +% least_step +% rng.below(4))
     }
     3..=6 if earlier.size > 0 => for column in earlier {
       weight = rng.between(-3, 3)
