@@ -35,6 +35,12 @@ pub fn in_report_order(
   take orderings: List<Ordering>,
   groups: Groups,
 ) -> List<Rule> {
+  // No rule is added or changed.
+  claim every rule in result {
+    (any given in old rules { identical(given, rule) })
+      or any ordering in old orderings { identical(ordering.rule, rule) }
+  }
+
   // If a < b < c, this puts a < c after the two orderings that imply it.
   orderings.sort_by(ordering => ordering.total_difference)
   for ordering in take orderings { rules.push(take ordering.rule) }
