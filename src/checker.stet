@@ -1,46 +1,55 @@
 // Checks many records against the same findings, without looking at other categories' findings.
+//
+// Of the findings whose conditions name one field, the first is their *leader*, and an
+// unconditional finding leads only itself. A record is checked by visiting the leaders in order.
+// Each reads its field once, and looks up the findings for that category, which are then *pending*.
+//
+// They can't be run at once, since other leaders' findings may lie between them, and the answer has
+// to be that of a walk through all of the findings: the same order, and the same failure if the
+// accessor fails. So they wait in a heap, which merges the leaders' lists by position, and all that
+// come before a leader are run before its field is read.
 
 import ./findings { Condition, Finding, Value }
 
-// A record is checked by going through the `stops` in order. Each makes some findings due, from its
-// own position on, and those are run in order too. So a field is only read once a walk through all
-// of the findings would have read it, and an accessor fails just where it would on that walk.
 pub type Checker {
   pub readonly findings: List<Finding>,
-  // The positions of the unconditional findings, and of the first condition on each field.
-  stops: List<Size>,
+  // The leaders' positions in `findings`, in order.
+  leaders: List<Size>,
   // Where each condition's findings are.
   positions: Map<Condition, List<Size>>,
-} where stops.all(stop => stop < findings.size)
-  claim is_index(@stops, @positions, @findings, @findings.size)
+} where leaders.all(leader => leader < findings.size)
+  claim is_index(@leaders, @positions, @findings, @findings.size)
 
 // Takes time in proportion to the number of findings, so make one for a whole batch.
 pub fn Checker.new(take findings: List<Finding>) -> Checker {
   claim identical(result.findings, old findings)
 
-  var stops = List<Size>(), positions = Map<Condition, List<Size>>(), fields = Set<Text>()
+  var leaders = List<Size>(), positions = Map<Condition, List<Size>>(), fields = Set<Text>()
   for at, finding in findings {
-    invariant is_index(stops, positions, findings, at)
+    invariant is_index(leaders, positions, findings, at)
     invariant every earlier in findings[..at] {
       if earlier.condition is some(given) { fields.has(given.field) }
     }
 
     invariant every field in fields {
-      any stop in stops {
-        findings[stop].condition is some(given) and given.field == field
+      any leader in leaders {
+        findings[leader].condition is some(given) and given.field == field
       }
     }
 
     if finding.condition is some(given) {
-      if fields.add(given.field) { stops.push(at) }
+      if fields.add(given.field) { leaders.push(at) }
       positions.get_or_insert(given, []).push(at)
     } else {
-      stops.push(at)
+      leaders.push(at)
     }
   }
 
-  Checker { findings, stops, positions }
+  Checker { findings, leaders, positions }
 }
+
+// How far the check of one record has got. Both fields hold positions of findings.
+type Progress { pending: Heap<Size> = Heap(), broken: List<Size> = [] }
 
 // Returns just what `miner.violations` does for these findings, or fails as it does.
 pub fn Checker.violations<Record, E>(
@@ -57,148 +66,182 @@ pub fn Checker.violations<Record, E>(
 
   claim terminates
 
-  var due = Heap<Size>(), broken = List<Size>()
-  spec var done = 0
-  for passed, stop in @stops {
-    // The findings before `done` have been run. Of the rest, those that apply are due, if their
-    // stop has been passed.
-    invariant done == if passed == 0 { 0 } else { Int(@stops[passed - 1]) }
-    invariant is_queue(due.items()) and broken.strictly_sorted(is_earlier)
-    invariant every at in broken { at < done }
+  var progress = Progress {}
+  for visited, leader in @leaders {
+    invariant @is_up_to_date(progress, visited, record, accessor)
     invariant if is_checkable {
-      every at in 0..done {
-        broken.has(at) == (@findings[at].check(record, accessor) returns :broken)
+      every at in 0..@reached(visited) {
+        progress.broken.has(at) == (@findings[at].check(record, accessor) returns :broken)
       }
     }
 
-    invariant every at in due.items() { done <= at < @findings.size }
-    invariant every at in done..@findings.size {
-      due.items().has(at)
-        == ((any earlier in @stops[..passed] { is_stop_of(@findings, earlier, at) })
+    @run_before(leader, edit progress, record, accessor)
+    @visit(leader, edit progress.pending, record, accessor)
+  }
+
+  @run_before(@findings.size, edit progress, record, accessor)
+  proof if is_checkable {
+    picks_filter(
+      @findings,
+      progress.broken,
+      finding => finding.check(record, accessor) returns :broken,
+    )
+  }
+
+  progress.broken.map(at => @findings[at])
+}
+
+// Of the findings that this one leads, those that apply to the record become pending.
+fn Checker.visit<Record, E>(
+  self,
+  leader: Size,
+  edit pending: Heap<Size>,
+  record: Record,
+  accessor: fn(Record, Str) -> Value fails E,
+) fails E {
+  require leader < @findings.size
+
+  given = @findings[leader].condition else {
+    make_pending(edit pending, [leader])
+    return
+  }
+
+  :category(category) = accessor(record, given.field) else return
+  if @positions.get(Condition { field: given.field, category }) is some(met) {
+    make_pending(edit pending, met)
+  }
+}
+
+fn make_pending(edit pending: Heap<Size>, positions: [Size]) {
+  claim every at: Size {
+    pending.items().has(at) == ((old pending).items().has(at) or positions.has(at))
+  }
+
+  claim if is_heap_without_repeats((old pending).items())
+      and positions.strictly_sorted(is_earlier)
+      and every at in positions { not (old pending).items().has(at) } {
+    is_heap_without_repeats(pending.items())
+  }
+
+  for at in positions { pending.push(at, is_earlier) }
+}
+
+// Runs the pending findings that come before `end`, and notes those that are broken.
+fn Checker.run_before<Record, E>(
+  self,
+  end: Size,
+  edit progress: Progress,
+  record: Record,
+  accessor: fn(Record, Str) -> Value fails E,
+) fails E {
+  require end <= @findings.size
+
+  // It only fails if one of those findings does.
+  claim if every at in (old progress).pending.items() {
+    at >= end or @findings[at].rule.holds(record, accessor) succeeds
+  } {
+    succeeds
+  }
+
+  // They're all run, and no others are.
+  claim every at in progress.broken { (old progress).broken.has(at) or at < end }
+  claim if succeeds and (old progress).is_in_order() {
+    @have_run_some(end, old progress, progress, record, accessor)
+      and every at in progress.pending.items() { at >= end }
+  }
+
+  while progress.pending.peek() is some(at) and at < end {
+    invariant every other in progress.broken { (old progress).broken.has(other) or other < end }
+    invariant if (old progress).is_in_order() {
+      @have_run_some(end, old progress, progress, record, accessor)
+    }
+
+    decreases progress.pending.size
+
+    if not @findings[at].rule.holds(record, accessor) { progress.broken.push(at) }
+    progress.pending.pop(is_earlier)
+  }
+}
+
+fn is_earlier(a: Size, b: Size) -> Bool { a < b }
+
+// The rest of this file is only for the proofs.
+
+// Once this many leaders have been visited, the findings before this position have been run.
+spec fn Checker.reached(self, visited: Int) -> Int {
+  if visited == 0 { 0 } else { Int(@leaders[visited - 1]) }
+}
+
+// Whether the findings that are pending are just those that haven't been run, though they apply to
+// the record and their leader has been visited.
+spec fn Checker.is_up_to_date<Record, E>(
+  self,
+  progress: Progress,
+  visited: Int,
+  record: Record,
+  accessor: fn(Record, Str) -> Value fails E,
+) -> Bool {
+  is_heap_without_repeats(progress.pending.items())
+    and progress.broken.strictly_sorted(is_earlier)
+    and (every at in progress.broken { at < @reached(visited) })
+    and (every at in progress.pending.items() { @reached(visited) <= at < @findings.size })
+    and every at in @reached(visited)..@findings.size {
+      progress.pending.items().has(at)
+        == ((any leader in @leaders[..visited] { leads(@findings, leader, at) })
           and (if @findings[at].condition is some(given) {
             accessor(record, given.field) returns :category(name) and name == given.category
           } else {
             true
           }))
     }
-
-    @run_before(stop, edit due, edit broken, record, accessor)
-    spec done = stop
-    given = @findings[stop].condition else {
-      make_due(edit due, [stop])
-      continue
-    }
-
-    :category(category) = accessor(record, given.field) else continue
-    if @positions.get(Condition { field: given.field, category }) is some(met) {
-      make_due(edit due, met)
-    }
-  }
-
-  @run_before(@findings.size, edit due, edit broken, record, accessor)
-  proof if is_checkable {
-    picks_filter(@findings, broken, finding => finding.check(record, accessor) returns :broken)
-  }
-
-  broken.map(at => @findings[at])
 }
 
-fn make_due(edit due: Heap<Size>, positions: [Size]) {
-  claim every at: Size {
-    due.items().has(at) == ((old due).items().has(at) or positions.has(at))
-  }
-
-  claim if is_queue((old due).items())
-      and positions.strictly_sorted(is_earlier)
-      and every at in positions { not (old due).items().has(at) } {
-    is_queue(due.items())
-  }
-
-  for at in positions { due.push(at, is_earlier) }
-}
-
-// Runs the findings that are due before `end`, and adds the positions of those that are broken.
-fn Checker.run_before<Record, E>(
+// Whether all that's happened is that some pending findings before `end` have been run.
+spec fn Checker.have_run_some<Record, E>(
   self,
-  end: Size,
-  edit due: Heap<Size>,
-  edit broken: List<Size>,
+  end: Int,
+  before: Progress,
+  after: Progress,
   record: Record,
   accessor: fn(Record, Str) -> Value fails E,
-) fails E {
-  require end <= @findings.size
-  spec was_tidy = is_queue((old due).items())
-    and (old broken).strictly_sorted(is_earlier)
-    and every at in old broken {
-      every later in (old due).items() { at < later }
+) -> Bool {
+  after.is_in_order()
+    and (every at in after.pending.items() { before.pending.items().has(at) })
+    and (every at in before.pending.items() { at < end or after.pending.items().has(at) })
+    and every at: Size {
+      after.broken.has(at)
+        == (before.broken.has(at)
+          or (at < end <= @findings.size
+            and before.pending.items().has(at)
+            and not after.pending.items().has(at)
+            and @findings[at].rule.holds(record, accessor) returns false))
     }
-
-  claim if every at in (old due).items() {
-    at >= end or @findings[at].rule.holds(record, accessor) succeeds
-  } {
-    succeeds
-  }
-
-  claim every at in broken { (old broken).has(at) or at < end }
-  claim if succeeds and was_tidy {
-    is_queue(due.items())
-      and broken.strictly_sorted(is_earlier)
-      and (every at: Size {
-        due.items().has(at) == ((old due).items().has(at) and at >= end)
-      })
-      and every at: Size {
-        broken.has(at)
-          == ((old broken).has(at)
-            or (at < end
-              and (old due).items().has(at)
-              and @findings[at].rule.holds(record, accessor) returns false))
-      }
-  }
-
-  while due.peek() is some(at) and at < end {
-    invariant every other in broken { (old broken).has(other) or other < end }
-    invariant if was_tidy {
-      is_queue(due.items())
-        and broken.strictly_sorted(is_earlier)
-        and (every other in broken {
-          every later in due.items() { other < later }
-        })
-        and (every other in due.items() { (old due).items().has(other) })
-        and (every other in (old due).items() { other < end or due.items().has(other) })
-        and every other: Size {
-          broken.has(other)
-            == ((old broken).has(other)
-              or (other < end
-                and (old due).items().has(other)
-                and not due.items().has(other)
-                and @findings[other].rule.holds(record, accessor) returns false))
-        }
-    }
-
-    decreases due.size
-
-    if not @findings[at].rule.holds(record, accessor) { broken.push(at) }
-    due.pop(is_earlier)
-  }
 }
 
-fn is_earlier(a: Size, b: Size) -> Bool { a < b }
+// Whether running the pending findings in turn would keep the broken ones in order.
+spec fn Progress.is_in_order(self) -> Bool {
+  is_heap_without_repeats(@pending.items())
+    and @broken.strictly_sorted(is_earlier)
+    and every at in @broken {
+      every later in @pending.items() { at < later }
+    }
+}
 
-// Whether these are the stops and positions for the first `count` findings.
+// Whether these are the leaders and positions for the first `count` findings.
 spec fn is_index(
-  stops: [Size],
+  leaders: [Size],
   positions: Map<Condition, List<Size>>,
   findings: [Finding],
   count: Int,
 ) -> Bool {
   count <= findings.size
-    and stops.strictly_sorted(is_earlier)
-    and (every stop in stops { stop < count })
-    and (every stop in stops {
-      every at in 0..stop { not share_a_field(findings[at], findings[stop]) }
+    and leaders.strictly_sorted(is_earlier)
+    and (every leader in leaders { leader < count })
+    and (every leader in leaders {
+      every at in 0..leader { not share_a_field(findings[at], findings[leader]) }
     })
     and (every at in 0..count {
-      any stop in stops { is_stop_of(findings, stop, at) }
+      any leader in leaders { leads(findings, leader, at) }
     })
     and (every condition, met in positions {
       met.strictly_sorted(is_earlier)
@@ -213,11 +256,14 @@ spec fn share_a_field(a: Finding, b: Finding) -> Bool {
   a.condition is some(first) and b.condition is some(second) and first.field == second.field
 }
 
-spec fn is_stop_of(findings: [Finding], stop: Int, at: Int) -> Bool {
-  0 <= stop <= at < findings.size and (stop == at or share_a_field(findings[stop], findings[at]))
+spec fn leads(findings: [Finding], leader: Int, at: Int) -> Bool {
+  0 <= leader <= at < findings.size
+    and (leader == at or share_a_field(findings[leader], findings[at]))
 }
 
-spec fn is_queue(due: [Size]) -> Bool { is_heap(due, is_earlier) and due.all_distinct(at => at) }
+spec fn is_heap_without_repeats(pending: [Size]) -> Bool {
+  is_heap(pending, is_earlier) and pending.all_distinct(at => at)
+}
 
 proof fn picks_filter(findings: [Finding], picks: [Size], is_picked: fn(Finding) -> Bool) {
   require picks.strictly_sorted(is_earlier), every at in picks { at < findings.size }
