@@ -126,8 +126,9 @@ fn make_pending(edit pending: Heap<Size>, positions: [Size]) {
   for at in positions { pending.push(at, is_earlier) }
 }
 
-// Runs the pending findings that come before `end`, and notes those that are broken.
-fn Checker.run_before<Record, E>(
+// Runs the pending findings that come before `end`, and notes those that are broken. It's called
+// for every leader, and a batch takes a tenth more work if it isn't inlined.
+inline fn Checker.run_before<Record, E>(
   self,
   end: Size,
   edit progress: Progress,
