@@ -3,7 +3,8 @@
 import miner { Checker, Finding, Options, Rule, Value }
 import random
 
-import ./rows { Row, cell, column_of, everywhere, labeled, mine_rows, row_of, when }
+import ./rows { Row, cell, column_of, everywhere, labeled, row_of, when }
+import ./sheets { lettered }
 import ./tables { nearly_a_sample, trial_for }
 
 // Returns how often the accessor is called to check these records, none of which may be flagged.
@@ -31,7 +32,7 @@ fn invoices() -> List<Row> {
 
 test "an invoice isn't read again for each of 10,000 vendors" {
   samples = invoices()
-  findings = mine_rows(samples, Options {}).findings
+  findings = lettered(samples).mine().findings
   expect findings.size == 10_001
   expect reads_to_pass(findings, samples) <= 4 * samples.size
 
@@ -163,7 +164,8 @@ test "a checker answers or fails as violations does, and first reads each field 
 
 test "a checker agrees with violations on mined findings, even repeated and shuffled" (seed: u32) {
   trial = trial_for(seed).with_clocks(seed)
-  var findings = mine_rows(trial.rows, Options { ..trial.options, keep_redundant: true }).findings
+  var findings =
+    lettered(trial.rows).mine(Options { ..trial.options, keep_redundant: true }).findings
   var rng = random.new(seed)
   if each(false, true) {
     findings = findings + findings

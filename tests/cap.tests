@@ -1,11 +1,12 @@
 import miner { Options, Report }
 
-import ./rows { mine_rows, row_of, statements }
+import ./rows { row_of, statements }
+import ./sheets { lettered }
 
 // These have three fields, three pairs and one triple to try.
 fn capped(max_candidates: Size) -> Report {
   rows = [row_of([1, 2, 9]), row_of([5, 9, 0]), row_of([3, 4, 4]), row_of([2, 7, 1])]
-  mine_rows(rows, Options { min_support: 1, max_candidates })
+  lettered(rows).mine(Options { min_support: 1, max_candidates })
 }
 
 test "the cap stops the search, and the report says so" {

@@ -1,11 +1,11 @@
 import miner { Options }
 
-import ./rows { Row, labeled, mine_rows, statements }
-import ./sheets { Sheet }
+import ./rows { Row, labeled, statements }
+import ./sheets { Sheet, any_support, lettered }
 
 // Sales have c = 2*b, refunds have c = b - 1, and there's a single gift.
-fn orders() -> List<Row> {
-  [
+fn orders() -> Sheet {
+  lettered([
     labeled("refund", [-4, -5]),
     labeled("sale", [1, 2]),
     labeled("refund", [-1, -2]),
@@ -14,29 +14,29 @@ fn orders() -> List<Row> {
     labeled("sale", [2, 4]),
     labeled("refund", [-2, -3]),
     labeled("sale", [3, 6]),
-  ]
-}
-
-fn lines(options: Options) -> List<Text> {
-  mine_rows(orders(), options).findings.map(finding => "{finding}")
+  ])
 }
 
 test "a rule can hold within one category, whose samples are its support" {
-  found = lines(Options { min_support: 3 })
+  found = orders().lines(Options { min_support: 3 })
   expect found.has("-4 <= b <= 4 (8 samples)")
   expect found.has(`when a is "sale": c = 2*b (4 samples)`)
   expect found.has(`when a is "refund": c = b - 1 (3 samples)`)
 }
 
 test "a category with too few samples of its own has no findings" {
-  expect not lines(Options { min_support: 2 }).any(line => line.starts_with(`when a is "gift"`))
-  expect not lines(Options { min_support: 4 }).any(line => line.starts_with(`when a is "refund"`))
-  expect lines(Options { min_support: 1 }).has(`when a is "gift": b = 0 (1 sample)`)
+  expect not orders()
+    .lines(Options { min_support: 2 })
+    .any(line => line.starts_with(`when a is "gift"`))
+  expect not orders()
+    .lines(Options { min_support: 4 })
+    .any(line => line.starts_with(`when a is "refund"`))
+  expect orders().lines(any_support).has(`when a is "gift": b = 0 (1 sample)`)
 }
 
 test "a cap is spent on the best supported groups first" {
   // All of the samples take four candidates, and each category takes three.
-  report = mine_rows(orders(), Options { min_support: 1, max_candidates: 7 })
+  report = orders().mine(Options { min_support: 1, max_candidates: 7 })
   expect report.findings.map(finding => finding.support).min() == 4
   expect statements(report).has(`when a is "sale": c = 2*b`)
   expect not report.is_complete
@@ -50,7 +50,7 @@ test "one category can decide another" {
     [:category("FR"), :category("EUR")],
   ]
 
-  expect statements(mine_rows(rows, Options { min_support: 2 })) == [
+  expect statements(lettered(rows).mine(Options { min_support: 2 })) == [
     `a is one of "DE", "FR", "US"`,
     `b is one of "EUR", "USD"`,
     `when b is "EUR": a is one of "DE", "FR"`,
@@ -59,7 +59,7 @@ test "one category can decide another" {
 }
 
 test "a field with too many categories to list is still a condition" {
-  found = lines(Options { min_support: 4, max_categories: 0 })
+  found = orders().lines(Options { min_support: 4, max_categories: 0 })
   expect found.has(`when a is "sale": c = 2*b (4 samples)`)
 }
 

@@ -3,8 +3,8 @@
 import miner { Options, Value }
 import random
 
-import ./rows { Row, field_name, labeled, row_of }
-import ./sheets { Sheet }
+import ./rows { Row, labeled, row_of }
+import ./sheets { Sheet, lettered }
 import ./tables { trial_for }
 
 fn sale(currency: Str, kind: Str, tax: Int) -> Row { labeled(currency, []) + labeled(kind, [tax]) }
@@ -84,7 +84,7 @@ test "five fields that never vary don't crowd out a wide table's conditional rul
 test "adding such a field to any table adds just its own list, for one candidate each" (seed: u32) {
   trial = each(trial_for(seed), trial_for(seed).with_clocks(seed))
   options = Options { ..trial.options, max_categories: 16, keep_redundant: true }
-  var sheet = Sheet { fields: List.filled_by(trial.rows[0].size, field_name), rows: trial.rows }
+  var sheet = lettered(trial.rows)
   before = sheet.mine(options)
 
   at = seed % (sheet.fields.size + 1)

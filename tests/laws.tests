@@ -4,7 +4,8 @@ import json
 import miner { Options, Percentage }
 import random
 
-import ./rows { Row, cell, mine_rows, row_of }
+import ./rows { Row, cell, row_of }
+import ./sheets { lettered }
 import ./tables { chained_trial_for, nearly_a_sample, repetitive_trial_for, trial_for }
 
 type Label = red | green | blue
@@ -43,7 +44,7 @@ test "no sample is flagged, and support counts the samples that a finding judges
   settings: Settings,
 ) {
   rows = samples.map(sample => sample.row())
-  findings = mine_rows(rows, settings.options()).findings
+  findings = lettered(rows).mine(settings.options()).findings
   for row in rows { expect miner.violations(findings, row, cell).is_empty() }
 
   for finding in findings {
@@ -55,9 +56,9 @@ test "no sample is flagged, and support counts the samples that a finding judges
 // Comparing the JSON also compares the order of each Set, which == ignores.
 test "shuffling the samples changes nothing" (samples: Samples, settings: Settings, seed: u32) {
   var rows = samples.map(sample => sample.row()), rng = random.new(seed)
-  before = mine_rows(rows, settings.options())
+  before = lettered(rows).mine(settings.options())
   rng.shuffle(edit rows)
-  after = mine_rows(rows, settings.options())
+  after = lettered(rows).mine(settings.options())
   expect after == before and json.encode(after.findings) == json.encode(before.findings)
 }
 
@@ -72,15 +73,15 @@ test "shuffling a larger table changes nothing, wherever the cap stops the searc
     keep_redundant: each(false, true),
   }
 
-  before = mine_rows(trial.rows, options)
-  after = mine_rows(rows, options)
+  before = lettered(trial.rows).mine(options)
+  after = lettered(rows).mine(options)
   expect after == before and json.encode(after.findings) == json.encode(before.findings)
 }
 
 test "a report is complete just when its cap was enough" (samples: Samples, settings: Settings) {
   rows = samples.map(sample => sample.row())
-  capped = mine_rows(rows, settings.options())
-  full = mine_rows(rows, Options { ..settings.options(), max_candidates: Int.max_value() })
+  capped = lettered(rows).mine(settings.options())
+  full = lettered(rows).mine(Options { ..settings.options(), max_candidates: Int.max_value() })
   expect capped.candidates_tried == min(full.candidates_tried, settings.max_candidates)
   expect capped.is_complete == (full.candidates_tried <= settings.max_candidates)
   if capped.is_complete { expect capped == full }
@@ -90,8 +91,8 @@ test "dropping what's redundant doesn't change which records are flagged" (seed:
   var trial = each(repetitive_trial_for(seed), trial_for(seed), chained_trial_for(seed))
   if each(false, true) { trial = trial.with_clocks(seed) }
   if each(false, true) { trial = trial.with_margin(seed) }
-  kept = mine_rows(trial.rows, trial.options).findings
-  all = mine_rows(trial.rows, Options { ..trial.options, keep_redundant: true }).findings
+  kept = lettered(trial.rows).mine(trial.options).findings
+  all = lettered(trial.rows).mine(Options { ..trial.options, keep_redundant: true }).findings
   expect kept == all.filter(finding => kept.has(finding))
 
   var rng = random.new(seed)
@@ -107,7 +108,7 @@ test "a larger margin flags no more, and changes nothing in the search" (seed: u
   var rng = random.new(seed)
   options = Options { ..trial.options, max_candidates: each(rng.below(200), Int.max_value()) }
   margins = [0, 1 + rng.below(20), trial.with_margin(seed).options.margin].sorted()
-  reports = margins.map(margin => mine_rows(trial.rows, Options { ..options, margin }))
+  reports = margins.map(margin => lettered(trial.rows).mine(Options { ..options, margin }))
   for report in reports {
     expect report.candidates_tried == reports[0].candidates_tried
     expect report.is_complete == reports[0].is_complete
@@ -126,6 +127,6 @@ test "a negative amount is flagged whatever the margin, if no sample had one" (
 ) {
   sign = each(1, -1)
   rows = (amounts + [7]).map(amount => row_of([sign * amount]))
-  findings = mine_rows(rows, Options { min_support: 1, margin }).findings
+  findings = lettered(rows).mine(Options { min_support: 1, margin }).findings
   expect miner.violations(findings, row_of([-sign]), cell).size == 1
 }

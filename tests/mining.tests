@@ -1,31 +1,33 @@
 import miner { MixedField, Options, Value }
 
-import ./rows { Row, cell, labeled, mine_rows, row_of, statements }
+import ./rows { Row, cell, labeled, row_of, statements }
+import ./sheets { Sheet, any_support, lettered }
 
 test "a range runs from the least value to the greatest" {
-  expect statements(mine_rows([row_of([4]), row_of([-2]), row_of([9])])) == ["-2 <= a <= 9"]
-  expect statements(mine_rows([row_of([4]), row_of([4])])) == ["a = 4"]
+  expect statements(lettered([row_of([4]), row_of([-2]), row_of([9])]).mine(any_support))
+    == ["-2 <= a <= 9"]
+  expect statements(lettered([row_of([4]), row_of([4])]).mine(any_support)) == ["a = 4"]
 }
 
 test "categories are listed in order, unless there are too many" {
   rows = ["cash", "card", "cash", "bank"].map(label => labeled(label, []))
-  expect statements(mine_rows(rows, Options { min_support: 4, max_categories: 3 }))
+  expect statements(lettered(rows).mine(Options { min_support: 4, max_categories: 3 }))
     == [`a is one of "bank", "card", "cash"`]
 
-  expect mine_rows(rows, Options { min_support: 4, max_categories: 2 }).findings.is_empty()
+  expect lettered(rows).mine(Options { min_support: 4, max_categories: 2 }).findings.is_empty()
 }
 
 test "a long list of categories is in order too" {
   names = List.filled_by(each(4, 17, 1000), n => n.zero_pad(3))
   rows = (names.reversed() + [names[0]]).map(name => labeled(name, []))
-  expect statements(mine_rows(rows, Options { min_support: 2, max_categories: 1000 }))
+  expect statements(lettered(rows).mine(Options { min_support: 2, max_categories: 1000 }))
     == ["a is one of {names.map(name => "\"{name}\"").join(", ")}"]
 }
 
 test "a finding needs as many samples as the threshold" {
   rows = [row_of([1]), row_of([1]), row_of([2])]
-  expect mine_rows(rows, Options { min_support: 3 }).findings.map(found => found.support) == [3]
-  expect mine_rows(rows, Options { min_support: 4 }).findings.is_empty()
+  expect lettered(rows).mine(Options { min_support: 3 }).findings.map(found => found.support) == [3]
+  expect lettered(rows).mine(Options { min_support: 4 }).findings.is_empty()
 }
 
 test "the defaults are those in the README" {
@@ -42,7 +44,7 @@ test "the defaults are those in the README" {
 test "categories that only look alike are kept apart" {
   labels = ["", " ", "E", "e", "e ", "e\u{301}", "\u{e9}"]
   rows = List.filled_by(labels.size, at => labeled(labels[at], [at]))
-  findings = mine_rows(rows).findings
+  findings = lettered(rows).mine(any_support).findings
   for at, label in labels {
     for n in 0..labels.size {
       expect miner.violations(findings, labeled(label, [n]), cell).is_empty() == (n == at)
@@ -51,28 +53,22 @@ test "categories that only look alike are kept apart" {
 }
 
 test "nothing is found without samples or without fields" {
-  options = Options { min_support: 1 }
-  expect miner.mine(List<Row>(), ["a"], cell, options).findings.is_empty()
-  expect miner.mine([row_of([1])], [], cell, options).findings.is_empty()
+  expect Sheet { fields: ["a"], rows: [] }.mine(any_support).findings.is_empty()
+  expect Sheet { fields: [], rows: [row_of([1])] }.mine(any_support).findings.is_empty()
 }
 
 test "a field of both kinds is refused, whichever sample comes first" {
   rows = [row_of([1, 2]), [:integer(1), :category("n/a")], labeled("x", [2])]
-  expect mine_rows(rows) fails MixedField { field: "a" }
-  expect mine_rows(rows.reversed()) fails MixedField { field: "a" }
+  expect lettered(rows).mine(any_support) fails MixedField { field: "a" }
+  expect lettered(rows.reversed()).mine(any_support) fails MixedField { field: "a" }
 }
 
 test "each value is read once, even if its field is named twice" {
   var reads = 0
-  report = miner.mine(
-    [3, 5],
-    ["n", "n"],
-    (n, _) => {
-      reads += 1
-      Value.integer(n)
-    },
-    Options { min_support: 1 },
-  )
+  report = miner.mine([3, 5], ["n", "n"], (n, _) => {
+    reads += 1
+    Value.integer(n)
+  }, any_support)
 
   expect reads == 2 and statements(report) == ["3 <= n <= 5"]
 }
@@ -88,7 +84,10 @@ test "an accessor's failure ends the mining" {
 }
 
 fn orderings(rows: [Row]) -> List<Text> {
-  mine_rows(rows).findings.filter(found => found.rule is :ordering(..)).map(found => "{found.rule}")
+  lettered(rows)
+    .mine(any_support).findings
+    .filter(found => found.rule is :ordering(..))
+    .map(found => "{found.rule}")
 }
 
 test "an ordering is strict unless some sample ties" {

@@ -3,6 +3,7 @@
 import miner { Options }
 
 import ./rows { Row, cell, field_name, row_of }
+import ./sheets { Sheet }
 
 type Label = red | green | blue
 type Small = Int where 0 <= it <= 3
@@ -162,8 +163,7 @@ test "the findings flag just the records that break a rule of the samples" (
   lists =
     ClockName.all.map(name => [0, 1, 2].filter(i => clocks[i] == name).map(i => field_name(2 + i)))
   options = Options { min_support: min_support * copies, clocks: lists, margin }
-  fields = List.filled_by(5, field_name)
-  findings = miner.mine(rows, fields, cell, options).findings
+  findings = Sheet { fields: List.filled_by(5, field_name), rows }.mine(options).findings
   for record in every_record() {
     row = record.row()
     passes = findings.all(finding => finding.check(row, cell) != :broken)

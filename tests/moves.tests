@@ -4,7 +4,8 @@ import json
 import miner { Options }
 import random { Rng }
 
-import ./rows { Row, cell, column_of, mine_rows, number }
+import ./rows { Row, cell, column_of, number }
+import ./sheets { lettered }
 import ./tables { Trial, nearly_a_sample, repetitive_trial_for, trial_for }
 
 fn clocked_trial_for(seed: u32, is_repetitive: Bool) -> Trial {
@@ -39,15 +40,15 @@ test "moving each sample by its own amount changes nothing in the report" (seed:
     keep_redundant: each(false, true),
   }
 
-  before = mine_rows(trial.rows, options)
-  after = mine_rows(trial.rows.map(row => moved(edit rng, row, options.clocks)), options)
+  before = lettered(trial.rows).mine(options)
+  after = lettered(trial.rows.map(row => moved(edit rng, row, options.clocks))).mine(options)
   expect after == before and json.encode(after.findings) == json.encode(before.findings)
 }
 
 test "moving a record changes no verdict, and no sample is flagged" (seed: u32) {
   var trial = clocked_trial_for(seed, each(false, true))
   if each(false, true) { trial = trial.with_margin(seed) }
-  findings = mine_rows(trial.rows, Options { ..trial.options, keep_redundant: true }).findings
+  findings = lettered(trial.rows).mine(Options { ..trial.options, keep_redundant: true }).findings
   for row in trial.rows { expect miner.violations(findings, row, cell).is_empty() }
 
   var rng = random.new(seed)
@@ -65,13 +66,14 @@ test "reordering the clocks, repeating names and adding an empty one changes not
   var clocks = trial.options.clocks.reversed().map(clock => clock.reversed() + clock)
   clocks.insert(0, [])
   options = Options { ..trial.options, keep_redundant: each(false, true) }
-  expect mine_rows(trial.rows, Options { ..options, clocks }) == mine_rows(trial.rows, options)
+  expect lettered(trial.rows).mine(Options { ..options, clocks })
+    == lettered(trial.rows).mine(options)
 }
 
 test "clocks don't change where the cap stops the search" (seed: u32, max_candidates: u8) {
   trial = clocked_trial_for(seed, false)
-  with_clocks = mine_rows(trial.rows, Options { ..trial.options, max_candidates })
-  without = mine_rows(trial.rows, Options { ..trial.options, max_candidates, clocks: [] })
+  with_clocks = lettered(trial.rows).mine(Options { ..trial.options, max_candidates })
+  without = lettered(trial.rows).mine(Options { ..trial.options, max_candidates, clocks: [] })
   expect with_clocks.candidates_tried == without.candidates_tried
   expect with_clocks.is_complete == without.is_complete
 }

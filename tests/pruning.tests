@@ -1,12 +1,13 @@
 import miner { Condition, Finding, Options, Rule, Value }
 
-import ./rows { Row, labeled, mine_rows, row_of, statements }
+import ./rows { Row, labeled, row_of, statements }
+import ./sheets { lettered }
 import ./tables { chained_trial_for, trial_for }
 
-fn kept(rows: [Row]) -> List<Text> { statements(mine_rows(rows, Options { min_support: 3 })) }
+fn kept(rows: [Row]) -> List<Text> { statements(lettered(rows).mine(Options { min_support: 3 })) }
 
 fn orderings(rows: [Row]) -> List<Text> {
-  report = mine_rows(rows, Options { min_support: 1, max_linear_fields: 0 })
+  report = lettered(rows).mine(Options { min_support: 1, max_linear_fields: 0 })
   report.findings.filter(found => found.rule is :ordering(..)).map(found => "{found.rule}").sorted()
 }
 
@@ -53,7 +54,7 @@ test "one category's rules don't excuse another's" {
 
 test "the caller can keep what's redundant" {
   rows = [row_of([1, 7]), row_of([2, 9]), row_of([6, 8])]
-  expect statements(mine_rows(rows, Options { min_support: 3, keep_redundant: true }))
+  expect statements(lettered(rows).mine(Options { min_support: 3, keep_redundant: true }))
     == ["1 <= a <= 6", "7 <= b <= 9", "a < b"]
 }
 
@@ -178,8 +179,8 @@ fn container_of(finding: Finding) -> Condition? {
 test "no rule is kept both for a category and for one that it's found to lie within" (seed: u32) {
   var trial = each(trial_for(seed), trial_for(seed).with_clocks(seed))
   if each(false, true) { trial = trial.with_margin(seed) }
-  found = mine_rows(trial.rows, trial.options).findings
-  all = mine_rows(trial.rows, Options { ..trial.options, keep_redundant: true }).findings
+  found = lettered(trial.rows).mine(trial.options).findings
+  all = lettered(trial.rows).mine(Options { ..trial.options, keep_redundant: true }).findings
   for link in all {
     outer = container_of(link) else continue
     own_rules = found.filter(own => own.condition == link.condition).map(own => own.rule)
@@ -195,8 +196,8 @@ test "no rule is kept both for a category and for one that it's found to lie wit
 
 test "no ordering is kept on a clock, and no gap whose two fields are related" (seed: u32) {
   trial = trial_for(seed).with_clocks(seed)
-  all = mine_rows(trial.rows, Options { ..trial.options, keep_redundant: true }).findings
-  for finding in mine_rows(trial.rows, trial.options).findings {
+  all = lettered(trial.rows).mine(Options { ..trial.options, keep_redundant: true }).findings
+  for finding in lettered(trial.rows).mine(trial.options).findings {
     match finding.rule {
       :ordering(left, _, _) => expect not trial.options.clocks.any(clock => clock.has(left))
       :gap(field, base, _, _) => expect not all.any(
@@ -211,8 +212,8 @@ test "no ordering is kept on a clock, and no gap whose two fields are related" (
 
 test "no gap is kept that an earlier group around its own has, dropped or not" (seed: u32) {
   trial = each(trial_for(seed), trial_for(seed).with_margin(seed)).with_clocks(seed)
-  found = mine_rows(trial.rows, trial.options).findings
-  all = mine_rows(trial.rows, Options { ..trial.options, keep_redundant: true }).findings
+  found = lettered(trial.rows).mine(trial.options).findings
+  all = lettered(trial.rows).mine(Options { ..trial.options, keep_redundant: true }).findings
   for at, finding in all {
     if finding.rule is not :gap(..) or not found.has(finding) { continue }
     containers = all.filter(link => link.condition == finding.condition).filter_map(container_of)
@@ -232,7 +233,7 @@ test "a category's gap is dropped if it's the same as one that its container dro
   })
 
   odd_row = labeled("odd", []) + labeled("odd", [0, 0, 0, 0, 50, 99])
-  found = statements(mine_rows(rows + [odd_row], Options { clocks: [["f", "g", "h"]] }))
+  found = statements(lettered(rows + [odd_row]).mine(Options { clocks: [["f", "g", "h"]] }))
   expect found.filter(line => line.contains("h - f")) == ["5 <= h - f <= 99"]
 }
 
@@ -253,8 +254,8 @@ fn fields_above(start: Str, rules: [Rule]) -> Set<(Text, Bool)> {
 test "no ordering is kept that follows from a chain of earlier ones" (seed: u32) {
   var trial = if each(false, true) { chained_trial_for(seed) } else { trial_for(seed) }
   if each(false, true) { trial = trial.with_margin(seed) }
-  found = mine_rows(trial.rows, trial.options).findings
-  all = mine_rows(trial.rows, Options { ..trial.options, keep_redundant: true }).findings
+  found = lettered(trial.rows).mine(trial.options).findings
+  all = lettered(trial.rows).mine(Options { ..trial.options, keep_redundant: true }).findings
   for at, finding in found {
     :ordering(left, right, is_strict) = finding.rule else continue
     containers = all.filter(link => link.condition == finding.condition).filter_map(container_of)
@@ -287,6 +288,7 @@ test "two lists are only combined if one is at most 64 times as long as what the
     rows.push(labels.map(label => Value.category(label)) + [Value.category("{id}")])
   }
 
-  found = statements(mine_rows(rows + [rows[0]], Options { min_support: 2, max_categories: 1000 }))
+  found =
+    statements(lettered(rows + [rows[0]]).mine(Options { min_support: 2, max_categories: 1000 }))
   expect found.has(`when c is "both": d is one of "0", "1"`) != is_dropped
 }

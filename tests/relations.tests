@@ -2,10 +2,11 @@ import big { Integer }
 import miner { Options }
 import random
 
-import ./rows { Row, field_name, linear, mine_rows, row_of }
+import ./rows { Row, field_name, linear, row_of }
+import ./sheets { any_support, lettered }
 
 fn relations(rows: [Row], max_linear_fields: Size = 3) -> List<Text> {
-  report = mine_rows(rows, Options { min_support: 1, max_linear_fields })
+  report = lettered(rows).mine(Options { min_support: 1, max_linear_fields })
   report.findings.filter(found => found.rule is :linear(..)).map(found => "{found.rule}")
 }
 
@@ -71,5 +72,5 @@ test "any planted relation is found" (p: i32, q: i32, offset: i32) {
   if p == 0 or q == 0 { return }
   rows = made_by((x, y, _) => row_of([x, y, p * x + q * y + offset]))
   planted = linear([(-Int(p), "a"), (-Int(q), "b"), (1, "c")], offset)
-  expect mine_rows(rows).findings.any(found => found.rule == planted)
+  expect lettered(rows).mine(any_support).findings.any(found => found.rule == planted)
 }

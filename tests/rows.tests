@@ -1,7 +1,7 @@
 // The records that the tests share. A row's fields are named a, b, c and so on.
 
 import big { Integer }
-import miner { Condition, Finding, Options, Report, Rule, Term, Value }
+import miner { Condition, Finding, Report, Rule, Term, Value }
 
 pub type Row = List<Value>
 
@@ -36,12 +36,6 @@ pub fn linear(terms: [(Int, Str)], constant: Int) -> Rule {
 
 pub fn gap(field: Str, base: Str, low: i128, high: i128) -> Rule {
   :gap(field, base, Integer.from_i128(low), Integer.from_i128(high))
-}
-
-pub fn mine_rows(rows: [Row], options: Options = Options { min_support: 1 }) -> Report {
-  width = rows.first()?.size else 0
-  fields = List.filled_by(width, field_name)
-  miner.mine(rows, fields.map(field => field[..]), cell, options)
 }
 
 // Each finding as it reads, without its support.

@@ -4,7 +4,8 @@
 import big { Integer, Nat }
 import miner { Condition, Options, Rule, Term }
 
-import ./rows { Row, cell, field_name, mine_rows, number }
+import ./rows { Row, cell, field_name, number }
+import ./sheets { lettered }
 import ./tables { Trial, repetitive_trial_for, trial_for }
 
 data Group { condition: Condition?, rows: List<Row>, clocks: List<List<Text>> }
@@ -209,7 +210,7 @@ test "with a margin, each range and gap is wider by just that much" (seed: u32) 
 
 fn expect_proposals(trial: Trial) {
   options = Options { ..trial.options, keep_redundant: true }
-  findings = mine_rows(trial.rows, options).findings
+  findings = lettered(trial.rows).mine(options).findings
   groups = groups_of(trial.rows, options)
 
   // Clocks can leave a group with no findings. The loop below sees that none is missing.
@@ -247,6 +248,6 @@ test "the search counts one candidate for each set of fields in each group" (see
       + subsets_of(group.integer_fields()).count(fields => 1 <= fields.size <= widest)
   )
 
-  report = mine_rows(trial.rows, trial.options)
+  report = lettered(trial.rows).mine(trial.options)
   expect report.is_complete and report.candidates_tried == expected
 }

@@ -1,10 +1,18 @@
-// Rows whose fields have names of their own.
+// The tests' one way to mine a table. Its options are the package's defaults, unless a test says.
 
 import miner { Options, Report, Value }
 
-import ./rows { Row, labeled, row_of }
+import ./rows { Row, field_name, labeled, row_of }
 
 pub data Sheet { fields: List<Text>, rows: List<Row> }
+
+// For tables that are too small for the default threshold.
+pub const any_support = Options { min_support: 1 }
+
+// The fields are named a, b, c and so on, so `rows.cell` can read these rows too.
+pub fn lettered(rows: [Row]) -> Sheet {
+  Sheet { fields: List.filled_by(rows.first()?.size else 0, field_name), rows }
+}
 
 pub fn Sheet.cell(self, row: Row, field: Str) -> Value {
   row[@fields.find(field) else panic("there's no {field}")]

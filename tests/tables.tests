@@ -3,7 +3,8 @@
 import miner { Options, Value }
 import random { Rng }
 
-import ./rows { Row, cell, column_of, field_name, mine_rows, number, row_of }
+import ./rows { Row, cell, column_of, field_name, number, row_of }
+import ./sheets { lettered }
 
 pub data Trial { rows: List<Row>, options: Options }
 
@@ -79,7 +80,7 @@ pub fn chained_trial_for(seed: u32) -> Trial {
 
   var options = Options { min_support: 5, max_linear_fields: pick(edit rng, [0, 2, 3]) }
   if rng.chance(0.3) {
-    options.max_candidates = mine_rows(rows, options).candidates_tried - rng.below(25)
+    options.max_candidates = lettered(rows).mine(options).candidates_tried - rng.below(25)
   }
 
   Trial { rows, options }

@@ -3,8 +3,8 @@
 import miner { Options, Report, Value }
 import random
 
-import ./rows { Row, labeled, mine_rows, row_of }
-import ./sheets { Sheet }
+import ./rows { Row, labeled, row_of }
+import ./sheets { Sheet, any_support, lettered }
 import ./tables { trial_for }
 
 fn payment(kind: Str, id: Int) -> Row { [:category(kind), :category("N{id}")] }
@@ -40,11 +40,10 @@ test "a repeat outside the condition doesn't bring a list back" {
 }
 
 test "one category needs no repeat, but two do" {
-  options = Options { min_support: 1 }
   var sheet = Sheet { fields: ["kind"], rows: [labeled("sale", [])] }
-  expect sheet.lines(options) == [`kind is "sale" (1 sample)`]
+  expect sheet.lines(any_support) == [`kind is "sale" (1 sample)`]
   sheet.rows.push(labeled("gift", []))
-  expect sheet.lines(options) == []
+  expect sheet.lines(any_support) == []
 }
 
 // A group of one sample is left out, since its id is a finding of just one category.
@@ -57,7 +56,7 @@ test "a field of ids changes no findings, whatever the table" (seed: u32) {
   }
 
   with_ids = List.filled_by(trial.rows.size, at => trial.rows[at] + labeled("N{at}", []))
-  expect mine_rows(with_ids, options).findings == mine_rows(trial.rows, options).findings
+  expect lettered(with_ids).mine(options).findings == lettered(trial.rows).mine(options).findings
 }
 
 // Each of the points, the same number of times.
@@ -124,7 +123,8 @@ test "a plain sum needs no extra point, whatever its constant" {
 }
 
 fn relations(rows: [Row], options: Options) -> List<Text> {
-  mine_rows(rows, options).findings
+  lettered(rows)
+    .mine(options).findings
     .filter(found => found.rule is :linear(..))
     .map(found => "{found.rule}")
 }
