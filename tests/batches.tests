@@ -3,7 +3,7 @@
 import miner { Checker, Finding, Options, Rule, Value }
 import random
 
-import ./rows { Row, cell, column_of, everywhere, labeled, row_of, when }
+import ./rows { Row, cell, column_of, everywhere, labeled, lines, row_of, when }
 import ./sheets { lettered }
 import ./tables { nearly_a_sample, trial_for }
 
@@ -22,8 +22,6 @@ fn reads_to_pass(findings: [Finding], records: [Row]) -> Int {
 
   reads
 }
-
-fn lines(findings: [Finding]) -> List<Text> { findings.map(finding => "{finding}") }
 
 // Vendor "Vn" has twenty amounts, from 1000n up.
 fn invoices() -> List<Row> {

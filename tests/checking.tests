@@ -2,7 +2,7 @@ import big { Integer }
 import json
 import miner { Finding, Rule, Term, Value, Verdict }
 
-import ./rows { Row, cell, everywhere, gap, labeled, linear, row_of, when }
+import ./rows { NotANumber, Row, cell, everywhere, gap, labeled, linear, parsed, row_of, when }
 
 fn verdict(rule: Rule, row: Row) -> Verdict { everywhere(rule).check(row, cell) }
 
@@ -102,10 +102,6 @@ test "a finding only asks for the fields that it names" {
 
   expect asked == ["a", "d", "c"]
 }
-
-data NotANumber {}
-
-fn parsed(text: Str, _field: Str) -> Value { :integer(text.to_int() else fail NotANumber {}) }
 
 test "an accessor's failure reaches the caller" {
   checks = [everywhere(:range("a", 0, 9))]

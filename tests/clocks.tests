@@ -57,9 +57,9 @@ test "a date that's constant doesn't hide a relation" {
   ]
 }
 
-fn relations(sheet: Sheet, clocks: List<List<Text>>) -> List<Text> {
-  report = sheet.mine(Options { clocks, keep_redundant: true, max_linear_fields: 4 })
-  report.findings.filter(found => found.rule is :linear(..)).map(found => "{found.rule}")
+// These find every relation among up to four fields.
+fn in_full(clocks: List<List<Text>>) -> Options {
+  Options { clocks, keep_redundant: true, max_linear_fields: 4 }
 }
 
 fn rentals(longest: Int) -> Sheet {
@@ -77,7 +77,7 @@ test "a fee can depend on the time between two dates, but isn't ordered against 
 }
 
 test "samples that differ only by moves are one point" {
-  expect relations(rentals(3), [["start", "end"]]) == []
+  expect rentals(3).relations(in_full([["start", "end"]])) == []
   expect rentals(3).lines().has("fee = 80*end - 80*start (12 samples)")
 }
 
@@ -94,13 +94,13 @@ test "a relation can span two clocks, and neither one's moves make new points" {
     [i * i, i * i * i, i * i + hours, i * i * i + 60 * hours]
   })
 
-  expect relations(trips, [["left", "back"], ["km_before", "km_after"]])
+  expect trips.relations(in_full([["left", "back"], ["km_before", "km_after"]]))
     == if longest == 5 { ["km_after = km_before + 60*back - 60*left"] } else { [] }
 }
 
 test "a smaller relation that isn't balanced doesn't hide one that is" {
   sheet = twelve(["issued", "terms", "due"], i => [2 * i, i, 3 * i])
-  expect relations(sheet, dates.clocks) == ["due = issued + terms"]
+  expect sheet.relations(in_full(dates.clocks)) == ["due = issued + terms"]
 }
 
 test "a later invoice is judged by its terms alone" {
@@ -177,5 +177,5 @@ test "two differences that are 2^64 apart are different points" {
       + List.filled(6, row_of([0, 0, 0])),
   }
 
-  expect relations(sheet, [["a", "b"]]) == ["2*c = b - a"]
+  expect sheet.relations(in_full([["a", "b"]])) == ["2*c = b - a"]
 }

@@ -50,7 +50,7 @@ test "one category can decide another" {
     [:category("FR"), :category("EUR")],
   ]
 
-  expect statements(lettered(rows).mine(Options { min_support: 2 })) == [
+  expect lettered(rows).statements(Options { min_support: 2 }) == [
     `a is one of "DE", "FR", "US"`,
     `b is one of "EUR", "USD"`,
     `when b is "EUR": a is one of "DE", "FR"`,

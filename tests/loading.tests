@@ -3,7 +3,7 @@
 import json
 import miner { Checker, Finding }
 
-import ./rows { labeled }
+import ./rows { labeled, lines }
 import ./sheets { Sheet }
 
 fn load(saved: Str) -> List<Finding> { json.decode_strict<List<Finding>>(saved) }
@@ -17,7 +17,7 @@ test "a misspelled condition is refused by name" {
   saved =
     `[{"conditon":{"field":"kind","category":"export"},"rule":{"range":["tax",0,0]},"support":20}]`
   expect refusal_of(saved).contains("conditon")
-  expect load(saved.replace("conditon", "condition")).map(finding => "{finding}")
+  expect lines(load(saved.replace("conditon", "condition")))
     == [`when kind is "export": tax = 0 (20 samples)`]
 }
 
@@ -48,11 +48,11 @@ test "a checker keeps its own copy of loaded findings, even of one that nothing 
 
   checker = Checker(loaded)
   loaded.clear()
-  lines: List<Text> = [`when kind is "export": tax = 0 (20 samples)`, "9 <= tax <= 1 (30 samples)"]
-  expect loaded.is_empty() and checker.findings.map(finding => "{finding}") == lines
+  both: List<Text> = [`when kind is "export": tax = 0 (20 samples)`, "9 <= tax <= 1 (30 samples)"]
+  expect loaded.is_empty() and lines(checker.findings) == both
 
   sheet = Sheet { fields: ["kind", "tax"], rows: [] }
   (tax, first_broken) = each((5, 0), (0, 1))
   broken = checker.violations(labeled("export", [tax]), (row, field) => sheet.cell(row, field))
-  expect broken.map(finding => "{finding}") == lines[first_broken..]
+  expect lines(broken) == both[first_broken..]
 }

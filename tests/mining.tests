@@ -1,17 +1,16 @@
 import miner { MixedField, Options, Value }
 
-import ./rows { Row, cell, labeled, row_of, statements }
-import ./sheets { Sheet, any_support, lettered }
+import ./rows { NotANumber, cell, labeled, parsed, row_of, statements }
+import ./sheets { Sheet, any_support, integers, lettered }
 
 test "a range runs from the least value to the greatest" {
-  expect statements(lettered([row_of([4]), row_of([-2]), row_of([9])]).mine(any_support))
-    == ["-2 <= a <= 9"]
-  expect statements(lettered([row_of([4]), row_of([4])]).mine(any_support)) == ["a = 4"]
+  expect integers([[4], [-2], [9]]).statements(any_support) == ["-2 <= a <= 9"]
+  expect integers([[4], [4]]).statements(any_support) == ["a = 4"]
 }
 
 test "categories are listed in order, unless there are too many" {
   rows = ["cash", "card", "cash", "bank"].map(label => labeled(label, []))
-  expect statements(lettered(rows).mine(Options { min_support: 4, max_categories: 3 }))
+  expect lettered(rows).statements(Options { min_support: 4, max_categories: 3 })
     == [`a is one of "bank", "card", "cash"`]
 
   expect lettered(rows).mine(Options { min_support: 4, max_categories: 2 }).findings.is_empty()
@@ -20,7 +19,7 @@ test "categories are listed in order, unless there are too many" {
 test "a long list of categories is in order too" {
   names = List.filled_by(each(4, 17, 1000), n => n.zero_pad(3))
   rows = (names.reversed() + [names[0]]).map(name => labeled(name, []))
-  expect statements(lettered(rows).mine(Options { min_support: 2, max_categories: 1000 }))
+  expect lettered(rows).statements(Options { min_support: 2, max_categories: 1000 })
     == ["a is one of {names.map(name => "\"{name}\"").join(", ")}"]
 }
 
@@ -73,25 +72,12 @@ test "each value is read once, even if its field is named twice" {
   expect reads == 2 and statements(report) == ["3 <= n <= 5"]
 }
 
-data NotANumber {}
-
 test "an accessor's failure ends the mining" {
-  expect miner.mine(
-    ["1", "one"],
-    ["n"],
-    (text, _) => Value.integer(text.to_int() else fail NotANumber {}),
-  ) fails NotANumber {}
-}
-
-fn orderings(rows: [Row]) -> List<Text> {
-  lettered(rows)
-    .mine(any_support).findings
-    .filter(found => found.rule is :ordering(..))
-    .map(found => "{found.rule}")
+  expect miner.mine(["1", "one"], ["n"], parsed) fails NotANumber {}
 }
 
 test "an ordering is strict unless some sample ties" {
-  expect orderings([row_of([1, 2]), row_of([5, 9]), row_of([3, 4])]) == ["a < b"]
-  expect orderings([row_of([2, 1]), row_of([9, 9]), row_of([4, 0])]) == ["b <= a"]
-  expect orderings([row_of([1, 2]), row_of([5, 9]), row_of([4, 3])]).is_empty()
+  expect integers([[1, 2], [5, 9], [3, 4]]).orderings(any_support) == ["a < b"]
+  expect integers([[2, 1], [9, 9], [4, 0]]).orderings(any_support) == ["b <= a"]
+  expect integers([[1, 2], [5, 9], [4, 3]]).orderings(any_support).is_empty()
 }

@@ -1,43 +1,41 @@
 import miner { Condition, Finding, Options, Rule, Value }
 
 import ./rows { Row, labeled, row_of, statements }
-import ./sheets { lettered }
+import ./sheets { integers, lettered }
 import ./tables { chained_trial_for, trial_for }
 
-fn kept(rows: [Row]) -> List<Text> { statements(lettered(rows).mine(Options { min_support: 3 })) }
+fn kept(rows: [Row]) -> List<Text> { lettered(rows).statements(Options { min_support: 3 }) }
 
-fn orderings(rows: [Row]) -> List<Text> {
-  report = lettered(rows).mine(Options { min_support: 1, max_linear_fields: 0 })
-  report.findings.filter(found => found.rule is :ordering(..)).map(found => "{found.rule}").sorted()
-}
+// Any two rows lie on a line, whose relation could make an ordering redundant.
+const no_relations = Options { min_support: 1, max_linear_fields: 0 }
 
 test "an ordering is dropped if the ranges already keep its fields apart" {
   expect kept([row_of([1, 7]), row_of([2, 9]), row_of([6, 8])]) == ["1 <= a <= 6", "7 <= b <= 9"]
 }
 
 test "ranges that touch don't imply a strict ordering" {
-  expect orderings([row_of([1, 5]), row_of([5, 9])]) == ["a < b"]
-  expect orderings([row_of([1, 9]), row_of([5, 5])]).is_empty()
+  expect integers([[1, 5], [5, 9]]).orderings(no_relations) == ["a < b"]
+  expect integers([[1, 9], [5, 5]]).orderings(no_relations).is_empty()
 }
 
 test "a chain keeps only its links, in whatever order its fields are named" {
-  rows = [row_of([3, 1, 4, 2]), row_of([30, 10, 40, 20])]
-  expect orderings(rows) == ["a < c", "b < d", "d < a"]
+  sheet = integers([[3, 1, 4, 2], [30, 10, 40, 20]])
+  expect sheet.orderings(no_relations).sorted() == ["a < c", "b < d", "d < a"]
 }
 
 test "two loose links don't imply a strict ordering" {
-  rows = [row_of([1, 1, 2]), row_of([5, 6, 6])]
-  expect orderings(rows) == ["a < c", "a <= b", "b <= c"]
+  sheet = integers([[1, 1, 2], [5, 6, 6]])
+  expect sheet.orderings(no_relations).sorted() == ["a < c", "a <= b", "b <= c"]
 }
 
 test "one strict link implies a strict ordering, wherever it is in the chain" {
-  expect orderings([row_of([1, 2, 2]), row_of([5, 6, 7])]) == ["a < b", "b <= c"]
-  expect orderings([row_of([1, 1, 2]), row_of([5, 6, 7])]) == ["a <= b", "b < c"]
+  expect integers([[1, 2, 2], [5, 6, 7]]).orderings(no_relations).sorted() == ["a < b", "b <= c"]
+  expect integers([[1, 1, 2], [5, 6, 7]]).orderings(no_relations).sorted() == ["a <= b", "b < c"]
 }
 
 test "orderings that imply each other aren't all dropped" {
-  rows = [row_of([1, 1, 1]), row_of([5, 5, 5])]
-  expect orderings(rows) == ["a <= b", "a <= c", "b <= a", "c <= a"]
+  sheet = integers([[1, 1, 1], [5, 5, 5]])
+  expect sheet.orderings(no_relations).sorted() == ["a <= b", "a <= c", "b <= a", "c <= a"]
 }
 
 test "a conditional rule is dropped unless it says more than the general ones" {
@@ -54,7 +52,7 @@ test "one category's rules don't excuse another's" {
 
 test "the caller can keep what's redundant" {
   rows = [row_of([1, 7]), row_of([2, 9]), row_of([6, 8])]
-  expect statements(lettered(rows).mine(Options { min_support: 3, keep_redundant: true }))
+  expect lettered(rows).statements(Options { min_support: 3, keep_redundant: true })
     == ["1 <= a <= 6", "7 <= b <= 9", "a < b"]
 }
 
@@ -103,7 +101,7 @@ test "an ordering is dropped if it takes two relations together to imply it" {
     row_of([start, short, long, start + short, start + long])
   })
 
-  expect orderings(rows).has("d < e")
+  expect lettered(rows).orderings(no_relations).has("d < e")
   expect not kept(rows).has("d < e")
 }
 
@@ -233,7 +231,7 @@ test "a category's gap is dropped if it's the same as one that its container dro
   })
 
   odd_row = labeled("odd", []) + labeled("odd", [0, 0, 0, 0, 50, 99])
-  found = statements(lettered(rows + [odd_row]).mine(Options { clocks: [["f", "g", "h"]] }))
+  found = lettered(rows + [odd_row]).statements(Options { clocks: [["f", "g", "h"]] })
   expect found.filter(line => line.contains("h - f")) == ["5 <= h - f <= 99"]
 }
 
@@ -288,7 +286,6 @@ test "two lists are only combined if one is at most 64 times as long as what the
     rows.push(labels.map(label => Value.category(label)) + [Value.category("{id}")])
   }
 
-  found =
-    statements(lettered(rows + [rows[0]]).mine(Options { min_support: 2, max_categories: 1000 }))
+  found = lettered(rows + [rows[0]]).statements(Options { min_support: 2, max_categories: 1000 })
   expect found.has(`when c is "both": d is one of "0", "1"`) != is_dropped
 }

@@ -38,6 +38,13 @@ pub fn gap(field: Str, base: Str, low: i128, high: i128) -> Rule {
   :gap(field, base, Integer.from_i128(low), Integer.from_i128(high))
 }
 
+pub data NotANumber {}
+
+// An accessor that can fail, for records that are just text.
+pub fn parsed(text: Str, _field: Str) -> Value { :integer(text.to_int() else fail NotANumber {}) }
+
+pub fn lines(findings: [Finding]) -> List<Text> { findings.map(finding => "{finding}") }
+
 // Each finding as it reads, without its support.
 pub fn statements(report: Report) -> List<Text> {
   report.findings.map(finding => "{"{finding}".cut_last('(').0.trim_end()}")

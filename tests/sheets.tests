@@ -2,7 +2,7 @@
 
 import miner { Options, Report, Value }
 
-import ./rows { Row, field_name, labeled, row_of }
+import ./rows { Row, field_name, labeled, lines, row_of, statements }
 
 pub data Sheet { fields: List<Text>, rows: List<Row> }
 
@@ -14,6 +14,8 @@ pub fn lettered(rows: [Row]) -> Sheet {
   Sheet { fields: List.filled_by(rows.first()?.size else 0, field_name), rows }
 }
 
+pub fn integers(points: [List<Int>]) -> Sheet { lettered(points.map(point => row_of(point))) }
+
 pub fn Sheet.cell(self, row: Row, field: Str) -> Value {
   row[@fields.find(field) else panic("there's no {field}")]
 }
@@ -23,13 +25,25 @@ pub fn Sheet.mine(self, options: Options = Options {}) -> Report {
 }
 
 pub fn Sheet.lines(self, options: Options = Options {}) -> List<Text> {
-  @mine(options).findings.map(finding => "{finding}")
+  lines(@mine(options).findings)
+}
+
+pub fn Sheet.statements(self, options: Options = Options {}) -> List<Text> {
+  statements(@mine(options))
+}
+
+// Just the linear relations, without their conditions or support.
+pub fn Sheet.relations(self, options: Options = Options {}) -> List<Text> {
+  @mine(options).findings.filter(found => found.rule is :linear(..)).map(found => "{found.rule}")
+}
+
+// Just the orderings, likewise.
+pub fn Sheet.orderings(self, options: Options = Options {}) -> List<Text> {
+  @mine(options).findings.filter(found => found.rule is :ordering(..)).map(found => "{found.rule}")
 }
 
 pub fn Sheet.broken_by(self, record: Row, options: Options = Options {}) -> List<Text> {
-  miner
-    .violations(@mine(options).findings, record, (row, field) => @cell(row, field))
-    .map(finding => "{finding}")
+  lines(miner.violations(@mine(options).findings, record, (row, field) => @cell(row, field)))
 }
 
 pub fn twelve(fields: List<Text>, make: fn(Int) -> List<Int>) -> Sheet {

@@ -122,13 +122,6 @@ test "a plain sum needs no extra point, whatever its constant" {
   expect dates.lines().has("due = issued + 30 (12 samples)")
 }
 
-fn relations(rows: [Row], options: Options) -> List<Text> {
-  lettered(rows)
-    .mine(options).findings
-    .filter(found => found.rule is :linear(..))
-    .map(found => "{found.rule}")
-}
-
 test "a larger set that contains a withheld relation gives none" {
   // c = a + b is a plain sum, but any two of these fields are already related.
   sheet = Sheet { fields: ["a", "b", "c"], rows: repeated([[3, 100, 103], [17, 41, 58]], 6) }
@@ -156,7 +149,7 @@ test "unrelated amounts give no relation, however few there are and however ofte
   width = 2 + rng.below(6)
   points = List.filled_by(1 + rng.below(9), _ => List.filled_by(width, _ => rng.below(1 << 62)))
   options = Options { min_support: 1, max_linear_fields: width, keep_redundant: each(false, true) }
-  expect relations(repeated(points, 1 + rng.below(12)), options) == []
+  expect lettered(repeated(points, 1 + rng.below(12))).relations(options) == []
 }
 
 test "one spare point keeps a wide relation, whichever field shows it" {
@@ -169,8 +162,8 @@ test "one spare point keeps a wide relation, whichever field shows it" {
     parts + 1,
     axis => List.filled_by(parts, at => Int(at == axis)) + [2 * Int(axis < parts)],
   )
-  expect relations(repeated(points, 2), options).size == 0
-  expect relations(repeated(points + [points[step].map(n => 2 * n)], 2), options).size == 1
+  expect lettered(repeated(points, 2)).relations(options).size == 0
+  expect lettered(repeated(points + [points[step].map(n => 2 * n)], 2)).relations(options).size == 1
 }
 
 test "points that were counted for a narrow relation are counted further for a wider one" {
@@ -179,5 +172,6 @@ test "points that were counted for a narrow relation are counted further for a w
     row_of([a, a * a, c, a + 2 * c, a + 2 * a * a + 3 * c])
   })
 
-  expect relations(rows, Options { max_linear_fields: 4 }) == ["d = a + 2*c", "e = a + 2*b + 3*c"]
+  expect lettered(rows).relations(Options { max_linear_fields: 4 })
+    == ["d = a + 2*c", "e = a + 2*b + 3*c"]
 }
