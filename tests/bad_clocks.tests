@@ -1,6 +1,6 @@
-import miner { BadClock, MixedField, Options, Value }
+import miner { BadClock, MixedField, Options }
 
-import ./rows { labeled, row_of }
+import ./rows { labeled, labeled_by, row_of }
 import ./sheets { Sheet, two_vendors }
 
 fn refusal_of(sheet: Sheet, clocks: List<List<Text>>) -> Text {
@@ -42,7 +42,7 @@ test "a mixed field on a clock is refused as mixed" {
 test "a mixed field is reported before a clock's categories, and an unknown name before any read" {
   sheet = Sheet {
     fields: ["vendor", "amount"],
-    rows: [labeled("A", [1]), [Value.category("B"), Value.category("n/a")]],
+    rows: [labeled("A", [1]), labeled_by(["B", "n/a"])],
   }
 
   expect sheet.mine(Options { clocks: [["vendor"]] }) fails MixedField { field: "amount" }
@@ -66,7 +66,7 @@ test "a repeated name and an empty clock aren't faults" {
 }
 
 fn expect_fault_in_any_order(clocks: List<List<Text>>, expected: BadClock) {
-  sheet = Sheet { fields: ["d", "c", "b", "a"], rows: [labeled("x", []) + labeled("y", [1, 2])] }
+  sheet = Sheet { fields: ["d", "c", "b", "a"], rows: [labeled_by(["x", "y"], [1, 2])] }
   expect refusal_of(sheet, clocks) == "{expected}"
   expect refusal_of(sheet, clocks.reversed().map(names => names.reversed())) == "{expected}"
 }

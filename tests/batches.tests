@@ -3,7 +3,7 @@
 import miner { Checker, Finding, Options, Rule, Value }
 import random
 
-import ./rows { Row, cell, column_of, everywhere, labeled, lines, row_of, when }
+import ./rows { Row, cell, column_of, everywhere, labeled, labeled_by, lines, row_of, when }
 import ./sheets { lettered }
 import ./tables { nearly_a_sample, trial_for }
 
@@ -53,8 +53,8 @@ test "broken findings come in the order that they were given, repeats included" 
     when("a", "domestic", :range("c", 1, 10)),
   ]
 
-  export_row = labeled("export", []) + labeled("north", [20])
-  domestic_row = labeled("domestic", []) + labeled("south", [0])
+  export_row = labeled_by(["export", "north"], [20])
+  domestic_row = labeled_by(["domestic", "south"], [0])
   expect Checker(findings).violations(export_row, cell) == findings[..4]
   expect Checker(findings).violations(domestic_row, cell) == findings[4..]
   expect Checker([]).violations(export_row, cell).is_empty()

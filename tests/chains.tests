@@ -1,9 +1,9 @@
 // Orderings that follow from a chain of earlier ones.
 
-import ./rows { Row, labeled }
+import ./rows { Row, labeled_by }
 import ./sheets { Sheet }
 
-fn order(region: Str, shop: Str, days: [Int]) -> Row { labeled(region, []) + labeled(shop, days) }
+fn order(region: Str, shop: Str, days: [Int]) -> Row { labeled_by([region, shop], days) }
 
 // In shop A, an order is paid on the day that it's ordered, and delivered on the day it's shipped.
 fn orders() -> Sheet {

@@ -3,7 +3,7 @@
 import json
 import miner { Finding, Options, Value }
 
-import ./rows { labeled, row_of }
+import ./rows { labeled_by, row_of }
 import ./sheets { Sheet, twelve, two_vendors }
 
 const terms = [14, 30, 60]
@@ -144,7 +144,7 @@ test "a category doesn't repeat the gap of one that contains it" {
   sheet = Sheet {
     fields: ["country", "city", "issued", "due"],
     rows: offices.flat_map(((country, city, longest)) => List.filled_by(10, day => {
-      labeled(country, []) + labeled(city, [day, day + [14, longest][day % 2]])
+      labeled_by([country, city], [day, day + [14, longest][day % 2]])
     })),
   }
 

@@ -1,6 +1,6 @@
 import miner { Options }
 
-import ./rows { Row, labeled, statements }
+import ./rows { Row, labeled, labeled_by, statements }
 import ./sheets { Sheet, any_support, lettered }
 
 // Sales have c = 2*b, refunds have c = b - 1, and there's a single gift.
@@ -44,10 +44,10 @@ test "a cap is spent on the best supported groups first" {
 
 test "one category can decide another" {
   rows: List<Row> = [
-    [:category("FR"), :category("EUR")],
-    [:category("DE"), :category("EUR")],
-    [:category("US"), :category("USD")],
-    [:category("FR"), :category("EUR")],
+    labeled_by(["FR", "EUR"]),
+    labeled_by(["DE", "EUR"]),
+    labeled_by(["US", "USD"]),
+    labeled_by(["FR", "EUR"]),
   ]
 
   expect lettered(rows).statements(Options { min_support: 2 }) == [

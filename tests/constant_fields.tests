@@ -3,11 +3,11 @@
 import miner { Options, Value }
 import random
 
-import ./rows { Row, labeled, row_of }
+import ./rows { Row, labeled, labeled_by, row_of }
 import ./sheets { Sheet, lettered }
 import ./tables { trial_for }
 
-fn sale(currency: Str, kind: Str, tax: Int) -> Row { labeled(currency, []) + labeled(kind, [tax]) }
+fn sale(currency: Str, kind: Str, tax: Int) -> Row { labeled_by([currency, kind], [tax]) }
 
 fn euro_sales() -> Sheet {
   Sheet {

@@ -4,7 +4,7 @@ import json
 import miner { Options, Percentage }
 import random
 
-import ./rows { Row, cell, row_of }
+import ./rows { Row, cell, labeled_by, row_of }
 import ./sheets { lettered }
 import ./tables { chained_trial_for, nearly_a_sample, repetitive_trial_for, trial_for }
 
@@ -16,7 +16,7 @@ type Samples = List<Sample> where it.size <= 24
 
 // The last field is a sum, unless that wraps around.
 fn Sample.row(self) -> Row {
-  [:category(@first.name), :category(@second.name)] + row_of([@x, @y, @z, @x +% @z])
+  labeled_by([@first.name, @second.name], [@x, @y, @z, @x +% @z])
 }
 
 data Settings {

@@ -2,7 +2,7 @@
 
 import miner { Options }
 
-import ./rows { Row, cell, field_name, row_of }
+import ./rows { Row, cell, field_name, labeled_by }
 import ./sheets { Sheet }
 
 type Label = red | green | blue
@@ -14,7 +14,7 @@ data Sample { first: Label, second: Label, numbers: [Small; 3] }
 type Samples = List<Sample> where it.size <= 10
 
 fn Sample.row(self) -> Row {
-  [:category(@first.name), :category(@second.name)] + row_of(@numbers.map(n => n))
+  labeled_by([@first.name, @second.name], @numbers.map(n => n))
 }
 
 type Vector = [Int; 3]

@@ -1,6 +1,6 @@
 import miner { Condition, Finding, Options, Rule, Value }
 
-import ./rows { Row, labeled, row_of, statements }
+import ./rows { Row, labeled, labeled_by, row_of, statements }
 import ./sheets { integers, lettered }
 import ./tables { chained_trial_for, trial_for }
 
@@ -120,7 +120,7 @@ test "a range that allows every Int still says that its field is one" {
 }
 
 fn priced(country: Str, currency: Str, prices: [Int]) -> List<Row> {
-  prices.map(price => [Value.category(country)] + labeled(currency, [price]))
+  prices.map(price => labeled_by([country, currency], [price]))
 }
 
 test "a category doesn't repeat the rules of one that contains it" {
@@ -227,10 +227,10 @@ test "a category's gap is dropped if it's the same as one that its container dro
   rows = List.filled_by(40, n => {
     (wide, days, start) = (n * n % 17, n % 2, n * n * n % 23)
     (label, rest) = if n < 20 { ("inner", days - wide) } else { ("other", n * 7 % 13) }
-    labeled("outer", []) + labeled(label, [wide, rest, days, start, start + days, start + days + 5])
+    labeled_by(["outer", label], [wide, rest, days, start, start + days, start + days + 5])
   })
 
-  odd_row = labeled("odd", []) + labeled("odd", [0, 0, 0, 0, 50, 99])
+  odd_row = labeled_by(["odd", "odd"], [0, 0, 0, 0, 50, 99])
   found = lettered(rows + [odd_row]).statements(Options { clocks: [["f", "g", "h"]] })
   expect found.filter(line => line.contains("h - f")) == ["5 <= h - f <= 99"]
 }
@@ -275,7 +275,7 @@ test "two lists are only combined if one is at most 64 times as long as what the
   // below, so that none of the three lists is withheld.
   var rows = List<Row>()
   for id in 0..2 * length - 2 {
-    labels = if id < 2 {
+    labels: List<Text> = if id < 2 {
       ["x", "p", "both"]
     } else if id < length {
       ["x", "q", "rest"]
@@ -283,7 +283,7 @@ test "two lists are only combined if one is at most 64 times as long as what the
       ["y", "p", "rest"]
     }
 
-    rows.push(labels.map(label => Value.category(label)) + [Value.category("{id}")])
+    rows.push(labeled_by(labels + ["{id}"]))
   }
 
   found = lettered(rows + [rows[0]]).statements(Options { min_support: 2, max_categories: 1000 })

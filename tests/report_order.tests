@@ -1,8 +1,8 @@
 // The order that findings come in, which also decides which of two alike is kept.
 
-import miner { Options, Value }
+import miner { Options }
 
-import ./rows { labeled, row_of }
+import ./rows { labeled_by, row_of }
 import ./sheets { Sheet }
 
 const dates = Options { clocks: [["issued", "due"]] }
@@ -12,7 +12,7 @@ test "a group's findings come by kind, and its orderings with the closest fields
     fields: ["issued", "due", "qty", "fee", "rate", "pay", "currency"],
     rows: List.filled_by(12, i => {
       row_of([i, i + [14, 30, 60][i % 3], i % 4, 2 * (i % 4) + 10, 7])
-        + [Value.category(["card", "cash"][i % 2]), Value.category("EUR")]
+        + labeled_by([["card", "cash"][i % 2], "EUR"])
     }),
   }
 
@@ -40,7 +40,7 @@ test "the categories that contain a group come from the smallest up" {
   ]
   sheet = Sheet {
     fields: ["planet", "currency", "country", "city"],
-    rows: places.map(place => place.map(name => Value.category(name))),
+    rows: places.map(place => labeled_by(place)),
   }
 
   expect sheet.lines(Options { keep_redundant: true }).filter(line => line.starts_with("when city"))
@@ -54,8 +54,8 @@ test "the categories that contain a group come from the smallest up" {
 test "if two categories have the same samples, the one that's searched first keeps their gap" {
   sheet = Sheet {
     fields: ["vendor", "account", "issued", "due"],
-    rows: List.filled_by(10, i => labeled("A", []) + labeled("a", [i, i + [14, 30][i % 2]]))
-      + List.filled_by(10, i => labeled("B", []) + labeled("b", [i, i + [45, 60][i % 2]])),
+    rows: List.filled_by(10, i => labeled_by(["A", "a"], [i, i + [14, 30][i % 2]]))
+      + List.filled_by(10, i => labeled_by(["B", "b"], [i, i + [45, 60][i % 2]])),
   }
 
   gap = `when vendor is "A": 14 <= due - issued <= 30 (10 samples)`
@@ -63,5 +63,5 @@ test "if two categories have the same samples, the one that's searched first kee
   expect lines.size == 9 and lines.has(gap)
   expect lines.filter(line => line.starts_with(`when account is "a"`))
     == [`when account is "a": vendor is "A" (10 samples)`]
-  expect sheet.broken_by(labeled("A", []) + labeled("a", [100, 150]), dates) == [gap]
+  expect sheet.broken_by(labeled_by(["A", "a"], [100, 150]), dates) == [gap]
 }

@@ -19,7 +19,12 @@ pub fn number(row: Row, field: Str) -> Int {
 pub fn row_of(numbers: [Int]) -> Row { numbers.map(n => Value.integer(n)) }
 
 // A row whose first field is a category.
-pub fn labeled(label: Str, numbers: [Int]) -> Row { [Value.category(label)] + row_of(numbers) }
+pub fn labeled(label: Str, numbers: [Int]) -> Row { labeled_by([label], numbers) }
+
+// A row that starts with several categories.
+pub fn labeled_by(labels: [Str], numbers: [Int] = []) -> Row {
+  labels.map(label => Value.category(label)) + row_of(numbers)
+}
 
 pub fn everywhere(rule: Rule) -> Finding { Finding { rule, support: 1 } }
 

@@ -1,13 +1,13 @@
 // A finding is withheld if any samples would have given one like it.
 
-import miner { Options, Report, Value }
+import miner { Options }
 import random
 
-import ./rows { Row, labeled, row_of }
+import ./rows { Row, labeled, labeled_by, row_of }
 import ./sheets { Sheet, any_support, lettered }
 import ./tables { trial_for }
 
-fn payment(kind: Str, id: Int) -> Row { [:category(kind), :category("N{id}")] }
+fn payment(kind: Str, id: Int) -> Row { labeled_by([kind, "N{id}"]) }
 
 fn payments() -> Sheet {
   Sheet {
