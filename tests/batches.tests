@@ -161,7 +161,7 @@ test "a checker answers or fails as violations does, and first reads each field 
 }
 
 test "a checker agrees with violations on mined findings, even repeated and shuffled" (seed: u32) {
-  trial = trial_for(seed).with_clocks(seed)
+  trial = trial_for(seed, :varied, has_clocks: true)
   var findings =
     lettered(trial.rows).mine(Options { ..trial.options, keep_redundant: true }).findings
   var rng = random.new(seed)

@@ -82,7 +82,7 @@ test "five fields that never vary don't crowd out a wide table's conditional rul
 }
 
 test "adding such a field to any table adds just its own list, for one candidate each" (seed: u32) {
-  trial = each(trial_for(seed), trial_for(seed).with_clocks(seed))
+  trial = trial_for(seed, :varied, has_clocks: each(false, true))
   options = Options { ..trial.options, max_categories: 16, keep_redundant: true }
   var sheet = lettered(trial.rows)
   before = sheet.mine(options)

@@ -6,7 +6,7 @@ import random
 
 import ./rows { Row, cell, labeled_by, row_of }
 import ./sheets { lettered }
-import ./tables { chained_trial_for, nearly_a_sample, repetitive_trial_for, trial_for }
+import ./tables { Kind, margin_for, nearly_a_sample, trial_for }
 
 type Label = red | green | blue
 type Few = Int where 0 <= it <= 5
@@ -63,8 +63,7 @@ test "shuffling the samples changes nothing" (samples: Samples, settings: Settin
 }
 
 test "shuffling a larger table changes nothing, wherever the cap stops the search" (seed: u32) {
-  var trial = if each(false, true) { repetitive_trial_for(seed) } else { trial_for(seed) }
-  if each(false, true) { trial = trial.with_clocks(seed) }
+  trial = trial_for(seed, each(Kind.varied, Kind.repetitive), has_clocks: each(false, true))
   var rows = copy trial.rows, rng = random.new(seed)
   rng.shuffle(edit rows)
   options = Options {
@@ -88,9 +87,8 @@ test "a report is complete just when its cap was enough" (samples: Samples, sett
 }
 
 test "dropping what's redundant doesn't change which records are flagged" (seed: u32) {
-  var trial = each(repetitive_trial_for(seed), trial_for(seed), chained_trial_for(seed))
-  if each(false, true) { trial = trial.with_clocks(seed) }
-  if each(false, true) { trial = trial.with_margin(seed) }
+  trial =
+    trial_for(seed, each(Kind.all), has_clocks: each(false, true), has_margin: each(false, true))
   kept = lettered(trial.rows).mine(trial.options).findings
   all = lettered(trial.rows).mine(Options { ..trial.options, keep_redundant: true }).findings
   expect kept == all.filter(finding => kept.has(finding))
@@ -104,10 +102,10 @@ test "dropping what's redundant doesn't change which records are flagged" (seed:
 }
 
 test "a larger margin flags no more, and changes nothing in the search" (seed: u32) {
-  trial = each(trial_for(seed), trial_for(seed).with_clocks(seed))
+  trial = trial_for(seed, :varied, has_clocks: each(false, true))
   var rng = random.new(seed)
   options = Options { ..trial.options, max_candidates: each(rng.below(200), Int.max_value()) }
-  margins = [0, 1 + rng.below(20), trial.with_margin(seed).options.margin].sorted()
+  margins = [0, 1 + rng.below(20), margin_for(seed)].sorted()
   reports = margins.map(margin => lettered(trial.rows).mine(Options { ..options, margin }))
   for report in reports {
     expect report.candidates_tried == reports[0].candidates_tried

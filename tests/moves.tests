@@ -6,11 +6,7 @@ import random { Rng }
 
 import ./rows { Row, cell, column_of, number }
 import ./sheets { lettered }
-import ./tables { Trial, nearly_a_sample, repetitive_trial_for, trial_for }
-
-fn clocked_trial_for(seed: u32, is_repetitive: Bool) -> Trial {
-  (if is_repetitive { repetitive_trial_for(seed) } else { trial_for(seed) }).with_clocks(seed)
-}
+import ./tables { Kind, nearly_a_sample, trial_for }
 
 // Moves each clock by an amount of its own, which is often as far as an Int can go.
 fn moved(edit rng: Rng, row: Row, clocks: [List<Text>]) -> Row {
@@ -31,8 +27,12 @@ fn moved(edit rng: Rng, row: Row, clocks: [List<Text>]) -> Row {
 }
 
 test "moving each sample by its own amount changes nothing in the report" (seed: u32) {
-  var trial = clocked_trial_for(seed, each(false, true))
-  if each(false, true) { trial = trial.with_margin(seed) }
+  trial = trial_for(
+    seed,
+    each(Kind.varied, Kind.repetitive),
+    has_clocks: true,
+    has_margin: each(false, true),
+  )
   var rng = random.new(seed)
   options = Options {
     ..trial.options,
@@ -46,8 +46,12 @@ test "moving each sample by its own amount changes nothing in the report" (seed:
 }
 
 test "moving a record changes no verdict, and no sample is flagged" (seed: u32) {
-  var trial = clocked_trial_for(seed, each(false, true))
-  if each(false, true) { trial = trial.with_margin(seed) }
+  trial = trial_for(
+    seed,
+    each(Kind.varied, Kind.repetitive),
+    has_clocks: true,
+    has_margin: each(false, true),
+  )
   findings = lettered(trial.rows).mine(Options { ..trial.options, keep_redundant: true }).findings
   for row in trial.rows { expect miner.violations(findings, row, cell).is_empty() }
 
@@ -62,7 +66,7 @@ test "moving a record changes no verdict, and no sample is flagged" (seed: u32) 
 }
 
 test "reordering the clocks, repeating names and adding an empty one changes nothing" (seed: u32) {
-  trial = clocked_trial_for(seed, each(false, true))
+  trial = trial_for(seed, each(Kind.varied, Kind.repetitive), has_clocks: true)
   var clocks = trial.options.clocks.reversed().map(clock => clock.reversed() + clock)
   clocks.insert(0, [])
   options = Options { ..trial.options, keep_redundant: each(false, true) }
@@ -71,7 +75,7 @@ test "reordering the clocks, repeating names and adding an empty one changes not
 }
 
 test "clocks don't change where the cap stops the search" (seed: u32, max_candidates: u8) {
-  trial = clocked_trial_for(seed, false)
+  trial = trial_for(seed, :varied, has_clocks: true)
   with_clocks = lettered(trial.rows).mine(Options { ..trial.options, max_candidates })
   without = lettered(trial.rows).mine(Options { ..trial.options, max_candidates, clocks: [] })
   expect with_clocks.candidates_tried == without.candidates_tried

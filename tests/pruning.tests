@@ -2,7 +2,7 @@ import miner { Condition, Finding, Options, Rule, Value }
 
 import ./rows { Row, labeled, labeled_by, row_of, statements }
 import ./sheets { integers, lettered }
-import ./tables { chained_trial_for, trial_for }
+import ./tables { Kind, trial_for }
 
 fn kept(rows: [Row]) -> List<Text> { lettered(rows).statements(Options { min_support: 3 }) }
 
@@ -175,8 +175,7 @@ fn container_of(finding: Finding) -> Condition? {
 }
 
 test "no rule is kept both for a category and for one that it's found to lie within" (seed: u32) {
-  var trial = each(trial_for(seed), trial_for(seed).with_clocks(seed))
-  if each(false, true) { trial = trial.with_margin(seed) }
+  trial = trial_for(seed, :varied, has_clocks: each(false, true), has_margin: each(false, true))
   found = lettered(trial.rows).mine(trial.options).findings
   all = lettered(trial.rows).mine(Options { ..trial.options, keep_redundant: true }).findings
   for link in all {
@@ -193,7 +192,7 @@ test "no rule is kept both for a category and for one that it's found to lie wit
 }
 
 test "no ordering is kept on a clock, and no gap whose two fields are related" (seed: u32) {
-  trial = trial_for(seed).with_clocks(seed)
+  trial = trial_for(seed, :varied, has_clocks: true)
   all = lettered(trial.rows).mine(Options { ..trial.options, keep_redundant: true }).findings
   for finding in lettered(trial.rows).mine(trial.options).findings {
     match finding.rule {
@@ -209,7 +208,7 @@ test "no ordering is kept on a clock, and no gap whose two fields are related" (
 }
 
 test "no gap is kept that an earlier group around its own has, dropped or not" (seed: u32) {
-  trial = each(trial_for(seed), trial_for(seed).with_margin(seed)).with_clocks(seed)
+  trial = trial_for(seed, :varied, has_clocks: true, has_margin: each(false, true))
   found = lettered(trial.rows).mine(trial.options).findings
   all = lettered(trial.rows).mine(Options { ..trial.options, keep_redundant: true }).findings
   for at, finding in all {
@@ -250,8 +249,7 @@ fn fields_above(start: Str, rules: [Rule]) -> Set<(Text, Bool)> {
 }
 
 test "no ordering is kept that follows from a chain of earlier ones" (seed: u32) {
-  var trial = if each(false, true) { chained_trial_for(seed) } else { trial_for(seed) }
-  if each(false, true) { trial = trial.with_margin(seed) }
+  trial = trial_for(seed, each(Kind.varied, Kind.chained), has_margin: each(false, true))
   found = lettered(trial.rows).mine(trial.options).findings
   all = lettered(trial.rows).mine(Options { ..trial.options, keep_redundant: true }).findings
   for at, finding in found {

@@ -6,7 +6,7 @@ import miner { Condition, Options, Rule, Term }
 
 import ./rows { Row, cell, field_name, number }
 import ./sheets { lettered }
-import ./tables { Trial, repetitive_trial_for, trial_for }
+import ./tables { Kind, Trial, trial_for }
 
 data Group { condition: Condition?, rows: List<Row>, clocks: List<List<Text>> }
 
@@ -196,16 +196,15 @@ fn Group.expect_relation(self, terms: [Term], constant: Integer) {
 }
 
 test "the search proposes just the rules that each group obeys" (seed: u32) {
-  expect_proposals(if each(false, true) { repetitive_trial_for(seed) } else { trial_for(seed) })
+  expect_proposals(trial_for(seed, each(Kind.varied, Kind.repetitive)))
 }
 
 test "with clocks, it proposes just those that no move can break" (seed: u32) {
-  trial = if each(false, true) { repetitive_trial_for(seed) } else { trial_for(seed) }
-  expect_proposals(trial.with_clocks(seed))
+  expect_proposals(trial_for(seed, each(Kind.varied, Kind.repetitive), has_clocks: true))
 }
 
 test "with a margin, each range and gap is wider by just that much" (seed: u32) {
-  expect_proposals(each(trial_for(seed), trial_for(seed).with_clocks(seed)).with_margin(seed))
+  expect_proposals(trial_for(seed, :varied, has_clocks: each(false, true), has_margin: true))
 }
 
 fn expect_proposals(trial: Trial) {
@@ -241,7 +240,7 @@ fn expect_proposals(trial: Trial) {
 }
 
 test "the search counts one candidate for each set of fields in each group" (seed: u32) {
-  trial = each(trial_for(seed), trial_for(seed).with_clocks(seed))
+  trial = trial_for(seed, :varied, has_clocks: each(false, true))
   widest = max(trial.options.max_linear_fields, 2)
   expected = groups_of(trial.rows, trial.options).sum(
     group => group.category_fields().size

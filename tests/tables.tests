@@ -1,6 +1,6 @@
 // Makes tables that have plenty to find. Independent random values would almost never be related.
 
-import miner { Options, Value }
+import miner { Options, Percentage, Value }
 import random { Rng }
 
 import ./rows { Row, cell, column_of, field_name, number, row_of }
@@ -8,8 +8,29 @@ import ./sheets { lettered }
 
 pub data Trial { rows: List<Row>, options: Options }
 
+// Each is described below, at the function that makes it.
+pub type Kind = varied | repetitive | chained
+
+// Every test gets its tables from this, so its call shows which ones it meets.
+pub fn trial_for(
+  seed: u32,
+  kind: Kind,
+  has_clocks: Bool = false,
+  has_margin: Bool = false,
+) -> Trial {
+  var trial = match kind {
+    :varied => varied_trial(seed)
+    :repetitive => repetitive_trial(seed)
+    :chained => chained_trial(seed)
+  }
+
+  if has_clocks { trial = trial.with_clocks(seed) }
+  if has_margin { trial.options.margin = margin_for(seed) }
+  trial
+}
+
 // Returns up to 150 rows, with up to three fields of categories and seven of integers in any order.
-pub fn trial_for(seed: u32) -> Trial {
+fn varied_trial(seed: u32) -> Trial {
   var rng = random.new(seed)
   height = 1 + rng.below(pick(edit rng, [4, 12, 40, 150]))
 
@@ -34,8 +55,8 @@ pub fn trial_for(seed: u32) -> Trial {
 }
 
 // The same, but most fields only repeat a few usual rows, as a vendor's amounts do.
-pub fn repetitive_trial_for(seed: u32) -> Trial {
-  var trial = trial_for(seed), rng = random.new(seed +% 1)
+fn repetitive_trial(seed: u32) -> Trial {
+  var trial = varied_trial(seed), rng = random.new(seed +% 1)
   usual_rows = copy trial.rows.first_items(2 + rng.below(6))
   is_free = trial.rows[0].map(_ => rng.chance(0.2))
   for edit row in trial.rows {
@@ -50,7 +71,7 @@ pub fn repetitive_trial_for(seed: u32) -> Trial {
 // The integer fields, in some order, are a chain in the rows that have all three "in" categories.
 // Each link also holds in one of those categories, or everywhere, and many are ties in the third,
 // which lies within the other two. The cap may stop the search partway through a group.
-pub fn chained_trial_for(seed: u32) -> Trial {
+fn chained_trial(seed: u32) -> Trial {
   var rng = random.new(seed)
   owners = List.filled_by(3 + rng.below(5), _ => rng.below(4))
   least_steps = owners.map(_ => rng.below(2) * rng.below(2))
@@ -87,7 +108,7 @@ pub fn chained_trial_for(seed: u32) -> Trial {
 }
 
 // Puts most of the integer fields on up to three clocks.
-pub fn Trial.with_clocks(self, seed: u32) -> Trial {
+fn Trial.with_clocks(self, seed: u32) -> Trial {
   var rng = random.new(seed +% 2), rows = @rows
   var clocks = List.filled(1 + rng.below(3), List<Text>())
   for field in List.filled_by(rows[0].size, field_name) {
@@ -110,11 +131,10 @@ pub fn Trial.with_clocks(self, seed: u32) -> Trial {
   Trial { rows, options: Options { ..@options, clocks } }
 }
 
-// Gives it a margin, which may be anything from 1% to the most there can be.
-pub fn Trial.with_margin(self, seed: u32) -> Trial {
+// It may be anything from 1% to the most there can be.
+pub fn margin_for(seed: u32) -> Percentage {
   var rng = random.new(seed +% 3)
-  margin = 1 + rng.below(pick(edit rng, [3, 30, 30, 300, Int.max_value()]))
-  Trial { rows: @rows, options: Options { ..@options, margin } }
+  1 + rng.below(pick(edit rng, [3, 30, 30, 300, Int.max_value()]))
 }
 
 // One sample with a few of another's values, or with numbers that are off by one.

@@ -48,7 +48,7 @@ test "one category needs no repeat, but two do" {
 
 // A group of one sample is left out, since its id is a finding of just one category.
 test "a field of ids changes no findings, whatever the table" (seed: u32) {
-  trial = trial_for(seed)
+  trial = trial_for(seed, :varied)
   options = Options {
     ..trial.options,
     min_support: max(trial.options.min_support, 2),
