@@ -1,6 +1,5 @@
 import big { Integer }
-import json
-import miner { Finding, Rule, Term, Value, Verdict }
+import miner { Rule, Term, Verdict }
 
 import ./rows { NotANumber, Row, cell, everywhere, gap, labeled, linear, parsed, row_of, when }
 
@@ -107,30 +106,4 @@ test "an accessor's failure reaches the caller" {
   checks = [everywhere(:range("a", 0, 9))]
   expect miner.violations(checks, "7", parsed).is_empty()
   expect miner.violations(checks, "seven", parsed) fails NotANumber {}
-}
-
-test "a finding reads back from JSON" (finding: Finding) {
-  expect json.decode<Finding>(json.encode(finding)) == finding
-}
-
-// A round trip alone wouldn't notice a renamed field, which would strand the findings that are
-// saved.
-test "findings that were saved as JSON keep their meaning" {
-  findings: List<Finding> = [
-    when("a", "sale", :range("b", -1, 9)),
-    everywhere(:one_of("a", Set<Text>.of(["gift", "sale"]))),
-    everywhere(:ordering("b", "c", true)),
-    everywhere(linear([(-2, "b")], 6)),
-    everywhere(gap("c", "b", -1, 60)),
-  ]
-
-  saved = [
-    `{"condition":{"field":"a","category":"sale"},"rule":{"range":["b",-1,9]},"support":1}`,
-    `{"rule":{"one_of":["a",["gift","sale"]]},"support":1}`,
-    `{"rule":{"ordering":["b","c",true]},"support":1}`,
-    `{"rule":{"linear":[[{"coefficient":"-2","field":"b"}],"6"]},"support":1}`,
-    `{"rule":{"gap":["c","b","-1","60"]},"support":1}`,
-  ]
-
-  expect saved.map(text => json.decode<Finding>(text)) == findings
 }

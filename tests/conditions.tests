@@ -62,18 +62,3 @@ test "a field with too many categories to list is still a condition" {
   found = orders().lines(Options { min_support: 4, max_categories: 0 })
   expect found.has(`when a is "sale": c = 2*b (4 samples)`)
 }
-
-test "a misspelled vendor escapes its rules, unless the vendors are few enough to list" {
-  sheet = Sheet {
-    fields: ["vendor", "amount"],
-    rows: List.filled_by(200, at => labeled("V{at / 10}", [1000 * (at / 10) + at % 10])),
-  }
-
-  expect sheet.broken_by(labeled("V1", [19_000]))
-    == [`when vendor is "V1": 1000 <= amount <= 1009 (10 samples)`]
-  expect sheet.broken_by(labeled("v1", [19_000])).is_empty()
-
-  vendors = List.filled_by(20, n => "\"V{n}\"").sorted().join(", ")
-  expect sheet.broken_by(labeled("v1", [19_000]), Options { max_categories: 20 })
-    == ["vendor is one of {vendors} (200 samples)"]
-}

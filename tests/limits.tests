@@ -6,6 +6,34 @@ import random
 import ./rows { Row, labeled, row_of }
 import ./sheets { Sheet }
 
+test "a misspelled vendor escapes its rules, unless the vendors are few enough to list" {
+  sheet = Sheet {
+    fields: ["vendor", "amount"],
+    rows: List.filled_by(200, at => labeled("V{at / 10}", [1000 * (at / 10) + at % 10])),
+  }
+
+  expect sheet.broken_by(labeled("V1", [19_000]))
+    == [`when vendor is "V1": 1000 <= amount <= 1009 (10 samples)`]
+  expect sheet.broken_by(labeled("v1", [19_000])).is_empty()
+
+  vendors = List.filled_by(20, n => "\"V{n}\"").sorted().join(", ")
+  expect sheet.broken_by(labeled("v1", [19_000]), Options { max_categories: 20 })
+    == ["vendor is one of {vendors} (200 samples)"]
+}
+
+test "a true rule can be withheld, and one sample can set a coefficient" {
+  var sheet = Sheet {
+    fields: ["net", "tax", "fee"],
+    rows: List.filled(6, row_of([100, 20, 0])) + List.filled(6, row_of([250, 50, 0])),
+  }
+
+  expect not sheet.lines().any(line => line.contains("*"))
+  sheet.rows.push(row_of([400, 80, 0]))
+  expect sheet.lines().has("5*tax = net (13 samples)")
+  sheet.rows.push(row_of([100, 23, 7]))
+  expect sheet.lines().has("15*fee = 35*tax - 7*net (14 samples)")
+}
+
 test "with only two prices, a wrong total passes" {
   var sheet = Sheet {
     fields: ["net", "tax", "total"],

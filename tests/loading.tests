@@ -1,11 +1,38 @@
-// Saved findings are loaded as README.md shows, so that a typo can't change what one means.
+// Saving findings as JSON, and loading them.
 
 import json
 import miner { Checker, Finding }
 
-import ./rows { labeled, lines }
+import ./rows { everywhere, gap, labeled, linear, lines, when }
 import ./sheets { Sheet }
 
+test "a finding reads back from JSON" (finding: Finding) {
+  expect json.decode<Finding>(json.encode(finding)) == finding
+}
+
+// A round trip alone wouldn't notice a renamed field, which would strand the findings that are
+// saved.
+test "findings that were saved as JSON keep their meaning" {
+  findings: List<Finding> = [
+    when("a", "sale", :range("b", -1, 9)),
+    everywhere(:one_of("a", Set<Text>.of(["gift", "sale"]))),
+    everywhere(:ordering("b", "c", true)),
+    everywhere(linear([(-2, "b")], 6)),
+    everywhere(gap("c", "b", -1, 60)),
+  ]
+
+  saved = [
+    `{"condition":{"field":"a","category":"sale"},"rule":{"range":["b",-1,9]},"support":1}`,
+    `{"rule":{"one_of":["a",["gift","sale"]]},"support":1}`,
+    `{"rule":{"ordering":["b","c",true]},"support":1}`,
+    `{"rule":{"linear":[[{"coefficient":"-2","field":"b"}],"6"]},"support":1}`,
+    `{"rule":{"gap":["c","b","-1","60"]},"support":1}`,
+  ]
+
+  expect saved.map(text => json.decode<Finding>(text)) == findings
+}
+
+// This is as README.md shows, so that a typo can't change what a finding means.
 fn load(saved: Str) -> List<Finding> { json.decode_strict<List<Finding>>(saved) }
 
 fn refusal_of(saved: Str) -> Text {

@@ -1,13 +1,12 @@
-import miner { Condition, Finding, Options, Rule, Value }
+// What's dropped as redundant. Chains of orderings have chains.tests.
 
-import ./rows { Row, labeled, labeled_by, row_of, statements }
-import ./sheets { integers, lettered }
-import ./tables { Kind, trial_for }
+import miner { Options, Value }
+
+import ./rows { Row, container_of, labeled, labeled_by, row_of, statements }
+import ./sheets { integers, lettered, no_relations }
+import ./tables { trial_for }
 
 fn kept(rows: [Row]) -> List<Text> { lettered(rows).statements(Options { min_support: 3 }) }
-
-// Any two rows lie on a line, whose relation could make an ordering redundant.
-const no_relations = Options { min_support: 1, max_linear_fields: 0 }
 
 test "an ordering is dropped if the ranges already keep its fields apart" {
   expect kept([row_of([1, 7]), row_of([2, 9]), row_of([6, 8])]) == ["1 <= a <= 6", "7 <= b <= 9"]
@@ -16,26 +15,6 @@ test "an ordering is dropped if the ranges already keep its fields apart" {
 test "ranges that touch don't imply a strict ordering" {
   expect integers([[1, 5], [5, 9]]).orderings(no_relations) == ["a < b"]
   expect integers([[1, 9], [5, 5]]).orderings(no_relations).is_empty()
-}
-
-test "a chain keeps only its links, in whatever order its fields are named" {
-  sheet = integers([[3, 1, 4, 2], [30, 10, 40, 20]])
-  expect sheet.orderings(no_relations).sorted() == ["a < c", "b < d", "d < a"]
-}
-
-test "two loose links don't imply a strict ordering" {
-  sheet = integers([[1, 1, 2], [5, 6, 6]])
-  expect sheet.orderings(no_relations).sorted() == ["a < c", "a <= b", "b <= c"]
-}
-
-test "one strict link implies a strict ordering, wherever it is in the chain" {
-  expect integers([[1, 2, 2], [5, 6, 7]]).orderings(no_relations).sorted() == ["a < b", "b <= c"]
-  expect integers([[1, 1, 2], [5, 6, 7]]).orderings(no_relations).sorted() == ["a <= b", "b < c"]
-}
-
-test "orderings that imply each other aren't all dropped" {
-  sheet = integers([[1, 1, 1], [5, 5, 5]])
-  expect sheet.orderings(no_relations).sorted() == ["a <= b", "a <= c", "b <= a", "c <= a"]
 }
 
 test "a conditional rule is dropped unless it says more than the general ones" {
@@ -168,12 +147,6 @@ test "a list of categories is dropped if two containing categories allow no othe
     == [`when d is "both": a is "x"`, `when d is "both": b is "p"`]
 }
 
-// The category that a finding puts all of its samples in, if it does.
-fn container_of(finding: Finding) -> Condition? {
-  :one_of(field, categories) = finding.rule else return none
-  if categories.size == 1 { Condition { field, category: categories.key_at(0) } } else { none }
-}
-
 test "no rule is kept both for a category and for one that it's found to lie within" (seed: u32) {
   trial = trial_for(seed, :varied, has_clocks: each(false, true), has_margin: each(false, true))
   found = lettered(trial.rows).mine(trial.options).findings
@@ -232,38 +205,6 @@ test "a category's gap is dropped if it's the same as one that its container dro
   odd_row = labeled_by(["odd", "odd"], [0, 0, 0, 0, 50, 99])
   found = lettered(rows + [odd_row]).statements(Options { clocks: [["f", "g", "h"]] })
   expect found.filter(line => line.contains("h - f")) == ["5 <= h - f <= 99"]
-}
-
-// The fields that a chain of orderings leads up to, each with whether it has a strict link.
-fn fields_above(start: Str, rules: [Rule]) -> Set<(Text, Bool)> {
-  var reached = Set<(Text, Bool)>.of([(start, false)])
-  for _ in rules {
-    for rule in rules {
-      :ordering(left, right, is_strict) = rule else continue
-      if reached.has((left, false)) { reached.add((right, is_strict)) }
-      if reached.has((left, true)) { reached.add((right, true)) }
-    }
-  }
-
-  reached
-}
-
-test "no ordering is kept that follows from a chain of earlier ones" (seed: u32) {
-  trial = trial_for(seed, each(Kind.varied, Kind.chained), has_margin: each(false, true))
-  found = lettered(trial.rows).mine(trial.options).findings
-  all = lettered(trial.rows).mine(Options { ..trial.options, keep_redundant: true }).findings
-  for at, finding in found {
-    :ordering(left, right, is_strict) = finding.rule else continue
-    containers = all.filter(link => link.condition == finding.condition).filter_map(container_of)
-    earlier = found[..at].filter(
-      other => other.condition == finding.condition
-        or other.condition is none
-        or (other.condition is some(outer) and containers.has(outer))
-    )
-
-    above = fields_above(left, earlier.map(other => other.rule))
-    expect not above.has((right, true)) and (is_strict or not above.has((right, false)))
-  }
 }
 
 test "two lists are only combined if one is at most 64 times as long as what they leave" {

@@ -54,3 +54,9 @@ pub fn lines(findings: [Finding]) -> List<Text> { findings.map(finding => "{find
 pub fn statements(report: Report) -> List<Text> {
   report.findings.map(finding => "{"{finding}".cut_last('(').0.trim_end()}")
 }
+
+// The category that a finding puts all of its samples in, if it does.
+pub fn container_of(finding: Finding) -> Condition? {
+  :one_of(field, categories) = finding.rule else return none
+  if categories.size == 1 { Condition { field, category: categories.key_at(0) } } else { none }
+}

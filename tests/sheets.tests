@@ -9,6 +9,9 @@ pub data Sheet { fields: List<Text>, rows: List<Row> }
 // For tables that are too small for the default threshold.
 pub const any_support = Options { min_support: 1 }
 
+// Any two rows lie on a line, whose relation could make an ordering redundant.
+pub const no_relations = Options { min_support: 1, max_linear_fields: 0 }
+
 // The fields are named a, b, c and so on, so `rows.cell` can read these rows too.
 pub fn lettered(rows: [Row]) -> Sheet {
   Sheet { fields: List.filled_by(rows.first()?.size else 0, field_name), rows }

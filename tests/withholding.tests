@@ -128,19 +128,6 @@ test "a larger set that contains a withheld relation gives none" {
   expect not sheet.lines(Options { keep_redundant: true }).any(line => line.contains(" = "))
 }
 
-test "the README's limits hold: a true rule can be withheld, and one sample can set a coefficient" {
-  var sheet = Sheet {
-    fields: ["net", "tax", "fee"],
-    rows: repeated([[100, 20, 0], [250, 50, 0]], 6),
-  }
-
-  expect not sheet.lines().any(line => line.contains("*"))
-  sheet.rows.push(row_of([400, 80, 0]))
-  expect sheet.lines().has("5*tax = net (13 samples)")
-  sheet.rows.push(row_of([100, 23, 7]))
-  expect sheet.lines().has("15*fee = 35*tax - 7*net (14 samples)")
-}
-
 // The amounts are so large that a plain sum, or an extra point that fits, won't turn up by luck.
 test "unrelated amounts give no relation, however few there are and however often they're seen" (
   seed: u32,
