@@ -1,8 +1,45 @@
 // Times the miner on tables of several shapes, and a Checker on a batch. The wide tables reach the
-// default cap.
+// default cap. Each table has its own random numbers, so adding one leaves the others as they were.
 
-import miner { Checker, Options, Value }
-import random { Rng }
+import miner { Checker, Options, Percentage, Value }
+import random
+
+fn main() {
+  // Tall tables
+  many_samples()
+  many_groups()
+  long_lists()
+
+  // Orderings
+  all_ordered()
+  ordered_layers(3)
+  ordered_layers(14)
+
+  // Linear relations
+  huge_noise()
+  all_equal()
+  every_pair_related(least_multiple: 0, steepest: Int.max_value() / 2)
+  every_triple_related()
+  usual_amounts(points: 3, width: 100)
+  usual_amounts(points: 6, width: 20)
+
+  // Clocks
+  many_dated_samples()
+  all_gaps()
+  all_fixed_gaps()
+  usual_delays()
+
+  // Margins. Wider bounds imply less, so pruning has to look further for each finding.
+  many_groups(margin: 200)
+  all_ordered(margin: 100_000)
+  all_gaps(margin: 100_000)
+
+  // These ranges keep clear of zero and of the largest Int, where a margin would stop.
+  every_pair_related(least_multiple: 1, steepest: Int.max_value() / 16, margin: 10)
+
+  // Checking
+  a_batch()
+}
 
 // `make` is given a row and a column.
 fn time(
@@ -24,12 +61,13 @@ fn time(
 
   elapsed = Clock.monotonic() - start
   relations = report.findings.count(finding => finding.rule is :linear(..))
+  margin: Text = if options.margin == 0 { "" } else { " with a margin" }
   Console.print(
-    "{title}, {rows} x {width}: {report.findings.size} findings ({relations} linear) from {report.candidates_tried} candidates in {elapsed.ms()} ms"
+    "{title}{margin}, {rows} x {width}: {report.findings.size} findings ({relations} linear) from {report.candidates_tried} candidates in {elapsed.ms()} ms"
   )
 }
 
-fn main() {
+fn many_samples() {
   var rng = random.new(1)
   time("many samples", 1_000_000, 12, (row, column) => match column {
     0..=2 => :category("c{rng.below(8)}")
@@ -38,56 +76,93 @@ fn main() {
     5 => :integer(row % 1000 + row % 77)
     else => :integer(rng.below(1_000_000))
   })
+}
 
-  time("many groups", 100_000, 8, (row, column) => if column == 0 {
-    :category("c{row / 10}")
-  } else {
-    :integer(rng.below(1000))
-  })
+fn many_groups(margin: Percentage = 0) {
+  var rng = random.new(1)
+  time(
+    "many groups",
+    100_000,
+    8,
+    (row, column) => if column == 0 { :category("c{row / 10}") } else { :integer(rng.below(1000)) },
+    Options { margin },
+  )
+}
 
+fn long_lists() {
   time("long lists", 300_000, 2, (row, _) => :category("c{row / 10}"), Options {
     max_categories: 1_000_000,
   })
+}
 
+fn all_ordered(margin: Percentage = 0) {
+  var rng = random.new(1)
+  time("all ordered", 100, 1400, (_, column) => :integer(column * 10 + rng.below(15)), Options {
+    margin,
+  })
+}
+
+// Each field is below all those of the next layer, so a search for a chain would have far to go.
+fn ordered_layers(layers: Int) {
+  var rng = random.new(1)
+  time(
+    "{layers} ordered layers",
+    40,
+    1400,
+    (row, column) => :integer(row * 100_000 + column % layers * 100 + rng.below(100)),
+  )
+}
+
+fn huge_noise() {
+  var rng = random.new(1)
   time("huge noise", 1000, 200, (_, _) => :integer(rng.below(Int.max_value())))
-  time("all ordered", 100, 1400, (_, column) => :integer(column * 10 + rng.below(15)))
-  time("all equal", 100, 1000, (row, _) => :integer(row))
+}
+
+fn all_equal() { time("all equal", 100, 1000, (row, _) => :integer(row)) }
+
+// Each pair has three points. With only two, its relation would be withheld, and never pruned.
+fn every_pair_related(least_multiple: Int, steepest: Int, margin: Percentage = 0) {
+  var rng = random.new(1)
+  slopes = List.filled_by(1400, _ => rng.below(steepest))
+  time(
+    "every pair related",
+    10,
+    slopes.size,
+    (row, column) => :integer((least_multiple + row % 3) * slopes[column]),
+    Options { margin },
+  )
+}
+
+fn every_triple_related() {
   time(
     "every triple related",
     100,
     200,
     (row, column) => :integer(row * column + row * row % 13 * column * column),
   )
+}
 
-  // Each pair has three points. With only two, its relation would be withheld, and never pruned.
-  slopes = List.filled_by(1400, _ => rng.below(Int.max_value() / 2))
-  time("every pair related", 10, slopes.size, (row, column) => :integer(row % 3 * slopes[column]))
-
-  // Apart from a row's number, each field has a few usual amounts, so every relation is withheld.
-  for (points, width) in [(3, 100), (6, 20)] {
-    amounts = List.filled_by(points * width, _ => rng.below(1_000_000))
-    time(
-      "{points} usual amounts",
-      100_000,
-      width,
-      (row, column) => :integer(
-        if column == 0 { row } else { amounts[row % points * width + column] }
-      ),
-      Options { max_linear_fields: points },
-    )
-  }
-
-  time_clocks(edit rng)
-  time_margins(edit rng)
-  time_chains(edit rng)
-  time_a_batch(edit rng)
+// Apart from a row's number, each field has a few usual amounts, so every relation is withheld.
+fn usual_amounts(points: Size, width: Size) {
+  var rng = random.new(1)
+  amounts = List.filled_by(points * width, _ => rng.below(1_000_000))
+  time(
+    "{points} usual amounts",
+    100_000,
+    width,
+    (row, column) => :integer(
+      if column == 0 { row } else { amounts[row % points * width + column] }
+    ),
+    Options { max_linear_fields: points },
+  )
 }
 
 fn one_clock(first: Size, count: Size) -> Options {
   Options { clocks: [List.filled_by(count, n => "{first + n}")] }
 }
 
-fn time_clocks(edit rng: Rng) {
+fn many_dated_samples() {
+  var rng = random.new(1)
   time(
     "many dated samples",
     1_000_000,
@@ -99,16 +174,25 @@ fn time_clocks(edit rng: Rng) {
     },
     one_clock(3, 9),
   )
+}
 
+fn all_gaps(margin: Percentage = 0) {
+  var rng = random.new(1)
   time(
     "all gaps",
     100,
     1400,
     (row, column) => :integer(row + column * 10 + rng.below(15)),
-    one_clock(0, 1400),
+    Options { ..one_clock(0, 1400), margin },
   )
-  time("all fixed gaps", 100, 1000, (row, column) => :integer(row + column), one_clock(0, 1000))
+}
 
+fn all_fixed_gaps() {
+  time("all fixed gaps", 100, 1000, (row, column) => :integer(row + column), one_clock(0, 1000))
+}
+
+fn usual_delays() {
+  var rng = random.new(1)
   delays = List.filled_by(300, _ => rng.below(1_000_000))
   time(
     "3 usual delays",
@@ -117,55 +201,6 @@ fn time_clocks(edit rng: Rng) {
     (row, column) => :integer(row + delays[row % 3 * 100 + column]),
     one_clock(0, 100),
   )
-}
-
-// Wider bounds imply less, so pruning has to look further for each finding.
-fn time_margins(edit rng: Rng) {
-  wide = Options { margin: 200 }
-  time(
-    "many groups with a margin",
-    100_000,
-    8,
-    (row, column) => if column == 0 { :category("c{row / 10}") } else { :integer(rng.below(1000)) },
-    wide,
-  )
-
-  time(
-    "all ordered with a margin",
-    100,
-    1400,
-    (_, column) => :integer(column * 10 + rng.below(15)),
-    Options { margin: 100_000 },
-  )
-
-  slopes = List.filled_by(1400, _ => rng.below(Int.max_value() / 16))
-  time(
-    "every pair related with a margin",
-    10,
-    slopes.size,
-    (row, column) => :integer((1 + row % 3) * slopes[column]),
-    Options { margin: 10 },
-  )
-
-  time(
-    "all gaps with a margin",
-    100,
-    1400,
-    (row, column) => :integer(row + column * 10 + rng.below(15)),
-    Options { ..one_clock(0, 1400), margin: 100_000 },
-  )
-}
-
-// Each field is below all those of the next layer, so a search for a chain would have far to go.
-fn time_chains(edit rng: Rng) {
-  for layers in [3, 14] {
-    time(
-      "{layers} ordered layers",
-      40,
-      1400,
-      (row, column) => :integer(row * 100_000 + column % layers * 100 + rng.below(100)),
-    )
-  }
 }
 
 data Invoice { vendor: Text, net: Int, tax: Int, fee: Int, weight: Int, count: Int }
@@ -184,7 +219,8 @@ fn field_of(invoice: Invoice, field: Str) -> Value {
   }
 }
 
-fn time_a_batch(edit rng: Rng) {
+fn a_batch() {
+  var rng = random.new(1)
   invoices = List.filled_by(200_000, n => Invoice {
     vendor: "V{n / 20}",
     net: rng.below(1_000_000),
