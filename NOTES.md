@@ -20,13 +20,11 @@ None.
 ## Other rules that a user would notice
 - A value of the wrong kind in a new record breaks each rule that names its field. In a condition's field, it just doesn't meet the condition.
 - A condition is one field holding one category. An integer is never a condition, so the accessor has to return a code or a flag as a category.
-- A field can't be missing, so the accessor has to return a value for each, or fail.
 - Categories are compared byte for byte.
 - In a finding's text, a category is always quoted. So is a field, unless its name starts with a letter or `_` and has only those, digits and dots. Inside quotes, a character that could break the line or reverse its direction is escaped, as JSON would write it.
 - `mine` asks the accessor once for each sample and field, and a field that's named twice counts once.
 - Of several faults, one is reported. The clocks' names are checked before any sample is read: first for one that isn't a field, and then for a field on two clocks. Next come mixed fields, and last a clock's field that holds only categories. Of several unknown names, the first in byte order is reported, and otherwise the first among the fields.
 - The order of the fields matters. A relation is solved for its last field, earlier fields are searched first, and of two findings that say the same thing, the one about earlier fields is kept.
-- Findings come a group at a time, in the order that the groups are searched. Within one come the categories that contain it, from the smallest up, and then lists of categories, constants, linear relations, ranges, gaps and then orderings. A gap with equal bounds goes with the other gaps.
+- Findings come a group at a time, in the order that the groups are searched. Within one come the categories that contain it, from the smallest up, and then lists of categories, constants, linear relations, ranges, gaps and then orderings. A gap with equal bounds goes with the other gaps, and the orderings whose two fields are closest come first.
 - If two categories have the same samples, each contains the other, and a gap that they share is kept only for the one that's searched first.
 - A linear relation is in lowest terms, has no field that it doesn't need in order to hold and be balanced, and has a positive last coefficient.
-- A range's widened bound stops at the smallest or largest Int, which changes no verdict. A gap's bounds have no such limit.

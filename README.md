@@ -1,5 +1,5 @@
 # miner
-What seems always to be true of these records? Give `mine` some samples, their field names and an accessor, and it proposes rules that every sample passes:
+This package finds what seems always to be true of some records, and then checks new records against that. An invoice importer can use it to flag unusual rows, and a test harness can use it to learn how a function normally behaves. From 60 past invoices, it proposes rules such as these:
 
     kind is one of "domestic", "export" (60 samples)
     total = net + tax (60 samples)
@@ -7,10 +7,12 @@ What seems always to be true of these records? Give `mine` some samples, their f
     issued < due (60 samples)
     when kind is "export": tax = 0 (20 samples)
 
-Findings are plain data that you can run against new records, or save as JSON. **They're guesses about anything that you didn't sample.** A range, above all, is only as wide as the samples, so give it a [margin](#margins), and put dates and counters on [clocks](#clocks).
+Each of these is a *finding*. Every sample passes every finding, but for any other record a finding is only a guess, so read [Limits](#limits) before you rely on one. The [last section](#whats-proved-and-what-isnt) says what is proved and what is only tested.
 
 ## Using it
-Add this folder to your project with `stet add DIR local/miner`. This program learns how a function behaves, and then checks a wrong answer:
+Add this folder to your project with `stet add DIR local/miner`. Then give `mine` your samples, the names of their fields, and an *accessor*, which is a function that returns one field of a record as an integer or a category. Give the findings to `violations`, with a new record and the same accessor, to see which ones it breaks.
+
+This program learns how `abs` behaves, and then checks a wrong answer:
 
 ```stet
 import local/miner { Options, Value }
@@ -38,16 +40,32 @@ fn main() {
 }
 ```
 
-Its last line is `broken: when sign is "negative": output = -input (10 samples)`. demo/main.stet is an invoice importer, which `stet build demo/main.stet -o tmp/demo && tmp/demo` builds and runs.
+Save it as your project's src/main.stet, and run `stet run`. It prints this:
 
-| Call | What it returns |
+```text
+sign is one of "negative", "other" (21 samples)
+-10 <= input <= 10 (21 samples)
+0 <= output <= 10 (21 samples)
+input <= output (21 samples)
+when sign is "other": output = input (11 samples)
+when sign is "negative": output = -input (10 samples)
+when sign is "negative": -10 <= input <= -1 (10 samples)
+broken: when sign is "negative": output = -input (10 samples)
+```
+
+A longer example, an invoice importer, is in demo/main.stet. To try it, run `stet build demo/main.stet -o tmp/demo && tmp/demo` in this folder.
+
+## Calls, findings and options
+| Call | What it does |
 |-|-|
-| `mine(samples, fields, accessor, options)` | A `Report` with `findings`, `candidates_tried` and `is_complete`. It fails with `MixedField` if a field has both integers and categories, and with `BadClock` if a clock names a field that it can't have. |
-| `violations(findings, record, accessor)` | The findings that a record breaks. |
-| `Checker(findings)`, and then `checker.violations(record, accessor)` | The same, but much faster for many records. See [Batches](#batches). |
-| `finding.check(record, accessor)` | `:holds`, `:broken`, or `:not_applicable` if the record doesn't meet the finding's condition. |
+| `mine(samples, fields, accessor, options)` | It returns a `Report` with `findings`, `candidates_tried` and `is_complete`. It fails with `MixedField` if a field has both integers and categories, and with `BadClock` if a clock names a field that it can't have. |
+| `violations(findings, record, accessor)` | It returns the findings that a record breaks. |
+| `Checker(findings)`, and then `checker.violations(record, accessor)` | It returns the same, but is much faster for many records. See [Batches](#batches). |
+| `finding.check(record, accessor)` | It returns `:holds`, `:broken`, or `:not_applicable` if the record doesn't meet the finding's condition. |
 
-An accessor may fail, and its failure is passed on to you. A `Finding` has a `support` count, an optional `condition` (a field and a category) and one of these as its `rule`:
+An accessor may fail, and its failure is passed on to you.
+
+A `Finding` is plain data. It may have a `condition`, which is a field and a category, and then it only applies to the records that have that category. Its `support` is the number of samples that it applies to. Its `rule` is one of these:
 
 | Rule | Reads as |
 |-|-|
@@ -57,21 +75,19 @@ An accessor may fail, and its failure is passed on to you. A `Finding` has a `su
 | `:linear(terms, constant)` | `5*tax = net`. Its numbers are `big.Integer`s, so nothing overflows or is rounded. |
 | `:gap(field, base, low, high)` | `14 <= due - issued <= 60`, or `due - issued = 30`. Its bounds are `big.Integer`s too. |
 
+You can leave out `options`, or any of its fields.
+
 | Option | Default | What it does |
 |-|-|-|
-| `min_support` | 10 | Withholds a finding unless this many samples meet its condition. With fewer samples than this, nothing is found. It has to be at least 1. |
-| `max_candidates` | 1,000,000 | Stops the search. You get what it has found, and `is_complete` is false if there was more to try. |
-| `max_linear_fields` | 3 | The most fields in one linear relation. |
-| `max_categories` | 16 | The most categories that one finding lists. A field with more can still be a condition, but gets no list. See below. |
-| `keep_redundant` | false | Also returns what follows from other findings. Set it if you'll discard some by hand. It can be slow. See below. |
-| `clocks` | `[]` | Lists of integer fields that move on together. See [Clocks](#clocks). |
-| `margin` | 0 | Widens each range and gap at both ends by this whole percentage of its width. It can't be negative. See [Margins](#margins). |
+| `min_support` | 10 | It withholds a finding unless this many samples meet its condition. It has to be at least 1. |
+| `max_candidates` | 1,000,000 | It stops the search after this many candidates. You get what it has found, and `is_complete` is false if there was more to try. |
+| `max_linear_fields` | 3 | A linear relation has at most this many fields. |
+| `max_categories` | 16 | A finding lists at most this many categories. A field with more can still be a condition, but gets no list. |
+| `keep_redundant` | false | It also returns what follows from other findings. Set it if you'll discard some by hand. |
+| `clocks` | `[]` | Each is a list of integer fields that move on together. See [Clocks](#clocks). |
+| `margin` | 0 | It widens each range and gap at both ends by this whole percentage of its width. It can't be negative. See [Margins](#margins). |
 
-**A field with more than `max_categories` categories gets no list, and the report doesn't say so.** A category that was never seen, such as a misspelled vendor, then passes, and escapes that vendor's rules. With 20 vendors "V0" to "V19", an amount that's flagged for "V1" can pass for "v1". Raising the option catches it: with `max_categories` at 20, "v1" breaks the list of vendors.
-
-**`keep_redundant` can turn seconds into minutes.** For 5,000 loans with 120 monthly balances, each less than the last by that loan's payment, it took mining from 2 seconds to 97.
-
-A candidate is one set of fields in one group of samples. The search takes all of the samples first, and then each category from the largest down. A category that every sample has is never a condition, so it uses no candidates, though its field is still a candidate in each group. In each group, the search tries single fields, then pairs, then larger sets. bench/main.stet times it: a million samples of 12 fields take about 2 seconds. With up to 1,000 samples, a million candidates take a few seconds, or 20 if nearly all of the fields are related. The cap counts candidates and not time: single fields, pairs and findings each take a pass over their samples, and a million sets of about ten fields take most of a minute. A relation among four or more fields with few values may take a pass too, so with `max_linear_fields` at 8, 100,000 samples of 20 two-valued fields can take half a minute.
+A *group* is all of the samples, or those of one category, and a *candidate* is one set of fields in one group. The search takes all of the samples first, and then each category from the largest down. In each group, it tries single fields, then pairs, then larger sets. A category that every sample has is never a condition, so it uses no candidates, though its field is still a candidate in each group.
 
 ## Batches
 `violations` looks at every finding for each record. To check many records, make a `Checker` once, which only looks at the findings that apply:
@@ -103,7 +119,7 @@ fn main() {
 }
 ```
 
-It prints just `7020 breaks when vendor is "V7": 7000 <= amount <= 7019 (20 samples)`, in well under a second.
+It prints just `7020 breaks when vendor is "V7": 7000 <= amount <= 7019 (20 samples)`.
 
 - A record gets just what `violations` gives it: the same findings in the order that you gave them, repeats included, or the same failure. That's so for any findings, even those that you've loaded, edited or reordered.
 - The accessor is asked for no field that `violations` wouldn't ask for. It's asked less often, so it should give the same answer each time.
@@ -148,7 +164,7 @@ It prints just `day 461 breaks 14 <= due - issued <= 60 (12 samples)`.
 - A field on a clock gets no range, even if it's constant, and is only ordered against fields of its own clock.
 - Each pair of fields on one clock gets a *gap*: the narrowest bounds on their difference, before any margin. The one that comes first among your fields is subtracted.
 - Only *balanced* linear relations are found, in which the coefficients of each clock's fields add up to 0, as in `fee = 80*end - 80*start`. Only a smaller balanced relation, or a constant field that's on no clock, keeps a set of fields from giving one. So `due = issued + terms` is found even if every sample was issued on one day.
-- A gap belongs to its pair's candidate, so clocks change neither `candidates_tried` nor `is_complete`. Like any finding, it takes a pass over its samples, and a clock of 100 fields has 4,950 gaps, so mining 100,000 samples of them can take 20 seconds.
+- A gap belongs to its pair's candidate, so clocks change neither `candidates_tried` nor `is_complete`.
 
 The order of the clocks, or within one, makes no difference. A name that's repeated within a clock counts once, and an empty clock is ignored. `mine` fails with a `BadClock`, which has the `field` and one of these as its `fault`:
 
@@ -181,11 +197,14 @@ It prints just `222 breaks 89 <= net <= 221 (12 samples)`.
 
 - Each range and each gap, conditional or not, is widened by that percentage of its own width, rounded up. One with equal bounds stays as it is. Lists of categories, orderings and linear relations get no margin.
 - No bound crosses zero: a low bound of 0 or more stops at 0, and so does a high bound of 0 or less. With a margin of 200, the example's range is `0 <= net <= 430`.
+- A range's bound also stops at the smallest or largest Int, which changes no verdict. A gap's bounds can be of any size.
 - The widened bounds are the finding's own. They're what's shown, saved and checked, so checking needs no option.
 - A larger margin never flags a record that a smaller one passes. Support, `candidates_tried` and `is_complete` don't change.
-- Redundancy is judged by the widened bounds, so you may get more findings. `14 <= due - issued <= 60` implies `issued < due`, but with a margin of 50 the gap starts at 0, and the ordering is kept. Orderings that come back take time too: with 1,400 related fields, a margin that brought back 440,000 of them took mining from 17 seconds to about a minute.
+- Redundancy is judged by the widened bounds, so you may get more findings. `14 <= due - issued <= 60` implies `issued < due`, but with a margin of 50 the gap starts at 0, and the ordering is kept.
 
 ## Saving and loading findings
+Findings can be saved as JSON, so you can mine once and check records later:
+
 ```stet
 import io
 import json
@@ -200,25 +219,53 @@ Load with `json.decode_strict`, which fails on a key that it doesn't know, and s
 
 ## What's withheld as chance
 Any samples would have given some findings, so these are left out, even with `keep_redundant`. Each rule looks at the samples that meet the finding's condition, or all of them if it has none.
-- **A list of two or more categories, if none of them occurs twice,** as with ids. One repeated id brings its list back, which then flags every new id, so it's still best to leave out a field of ids.
+- **A list of two or more categories, if none of them occurs twice,** as with ids.
 - **A linear relation among k fields, unless those fields show more than k different combinations of values,** since any k points fit some such relation. Combinations that differ only by moves count as one. A relation whose coefficients in lowest terms are all 1 or -1 is kept whatever its constant, since `total = net + tax` is seldom chance. A larger set of fields that contains a withheld relation gives none either.
-
-The samples can't always tell chance from a rule. A single odd sample can still set a coefficient: if `tax` is always a fifth of `net`, except on the one bill that has a `fee`, you get a relation among all three. And a true rule that's seen at too few points is withheld, as `5*tax = net` is with only two amounts.
 
 A withheld finding needn't follow from those that you get, and nothing is dropped as redundant because of it, or of one that a clock rules out. Support still counts every sample, repeats included.
 
 ## What's dropped as redundant
-A finding is only dropped if it follows from those that come before it in the report. These are looked for:
+A finding is only dropped if it follows from those that come before it in the report. The miner looks for these kinds:
 - An ordering that follows from a chain of others, from ranges that don't overlap, or from the gap of its two fields. A chain can have any length, whatever the order of the fields, and a link may be an ordering that was itself dropped, as `a <= b` is for `b = a`.
 - A linear relation that's a combination of other relations and constant fields.
 - A gap that follows from a relation between its two fields.
 - The simpler cases of a range, a gap or an ordering that follows from ranges and relations, as `net <= total` does from `total = net + tax` and `0 <= tax`.
 - A conditional rule that follows in those ways with the help of the unconditional ones, or those of a category that's found to contain its own. So `when city is "Paris": currency is "EUR"` is dropped, given that Paris is in "FR" and "FR" has "EUR". A conditional gap is dropped if it's the same as the one for all samples, or for such a category.
 
-Subtler redundancy may remain, and which does can depend on the order of the fields. The range of a total that's named before its parts is kept, even if theirs imply it. So is a list of categories that only follows from others that are each over 64 times as long.
+## Limits
+Findings are guesses about anything that you didn't sample. The examples here use the default options, unless they say otherwise.
+
+### A bad record can pass
+- **With too few samples, every record passes, though the report is complete.** Nothing is found with fewer than `min_support` samples. With nine samples of `net`, even a net of -5 or of "x" passes, so see that the report has some findings.
+- **A true rule is withheld if it's seen at too few points.** With only two amounts, you don't get `5*tax = net`.
+- **With only two prices, a wrong total can pass.** If every (net, tax, total) is (1000, 200, 1200) or (5000, 1000, 6000), then `total = net + tax` is withheld along with `5*tax = net`, and (1000, 200, 5999) passes. A sample with a third price catches it.
+- **A field with more than `max_categories` categories gets no list, and the report doesn't say so.** A category that was never seen, such as a misspelled vendor, then passes, and escapes that vendor's rules. With 20 vendors "V0" to "V19", an amount that's flagged for "V1" can pass for "v1". Raising the option catches it: with `max_categories` at 20, "v1" breaks the list of vendors.
+- **One small refund takes away the margin's stop at zero.** Amounts from 0 to 100000 with a margin of 10 give `0 <= net <= 110000`. One more sample of -1 makes that `-10002 <= net <= 110001`, so -10000 passes.
+
+### A good record can be flagged
+- **A range is only as wide as the samples.** Give it a [margin](#margins), and put dates and counters on [clocks](#clocks).
+- **Small categories cause false alarms, even if they make no difference,** since each gets ranges of its own from just a few samples. With 2,000 invoices from 100 vendors, and three random amounts, a fifth to a quarter of good invoices were flagged.
+- **A field can't be missing, and 0 is a poor stand-in for a date.** The accessor has to return a value for each field, or fail. If `issued` and `paid` are on a clock, and an unpaid invoice has a `paid` of 0, you get a gap such as `-290 <= paid - issued <= 5`. It flags every unpaid invoice that's issued after day 290.
+- **One repeated id brings back the list of ids,** which then flags every new id. So it's best to leave out a field of ids.
+- **A single odd sample can set a coefficient.** If `tax` is always a fifth of `net`, except on the one bill that has a `fee`, you get a relation among all three.
+
+### Some redundant findings remain
+Only the kinds under [What's dropped as redundant](#whats-dropped-as-redundant) are looked for, and which others remain can depend on the order of the fields. The range of a total that's named before its parts is kept, even if theirs imply it. So is a list of categories that only follows from others that are each over 64 times as long.
+
+### A bad option panics
+Building `Options` with a number that isn't allowed, such as a negative `margin`, stops your program. Check a number that a person typed before you use it.
+
+### Some tables take a long time
+bench/main.stet times tables of many shapes. A million samples of 12 fields take about 2 seconds, and the example under [Batches](#batches) takes well under one. With up to 1,000 samples, a million candidates take a few seconds, or 20 if nearly all of the fields are related.
+- **The cap counts candidates and not time.** Single fields, pairs and findings each take a pass over their samples, and a million sets of about ten fields take most of a minute.
+- **A relation among four or more fields with few values may take a pass too.** With `max_linear_fields` at 8, 100,000 samples of 20 two-valued fields can take half a minute.
+- **`keep_redundant` can turn seconds into minutes.** For 5,000 loans with 120 monthly balances, each less than the last by that loan's payment, it took mining from 2 seconds to 97.
+- **A large clock has many gaps.** One of 100 fields has 4,950, so mining 100,000 samples of them can take 20 seconds.
+- **A margin can bring back many orderings.** With 1,400 related fields, one that brought back 440,000 of them took mining from 17 seconds to about a minute.
+- **Adding the package to a project can take a minute,** since that proves its indexes and sums again.
 
 ## What's proved, and what isn't
-`mine` works in three stages. A *search* proposes findings for each *group*, which is all of the samples or those of one category. Then the margin is added, and last the redundant findings are dropped. Most of the proofs are about the last two stages, and about checking records. **That the search proposes every rule that it should is only tested.**
+`mine` works in three stages. A *search* proposes findings for each group. Then the margin is added, and last the redundant findings are dropped. Most of the proofs are about the last two stages, and about checking records. **That the search proposes every rule that it should is only tested.**
 
 The proofs are checked with an Int standing for your record type, and for any accessor that has no side effects. They take the claims of Stet's own libraries as given.
 
@@ -232,7 +279,7 @@ The proofs are checked with an Int standing for your record type, and for any ac
 - Each list of categories in a report is sorted.
 - `candidates_tried` is never above `max_candidates`, and a report is only incomplete if it reached that cap.
 - No index is out of range and no sum overflows. `mine`, `violations` and a Checker's `violations` end, if your accessor does.
-- `check`, `violations` and a `Checker` never panic, and `mine` can only do so if one of the checks below fails. That's proved for records that are Maps of any values. It leaves out your own accessor, and running out of memory, or of stack in the `big` library's arithmetic. It also leaves out building your `Options`, which panics on a number that isn't allowed, such as a negative `margin`.
+- `check`, `violations` and a `Checker` never panic, and `mine` can only do so if one of the checks below fails. That's proved for records that are Maps of any values. It leaves out your own accessor, and running out of memory, or of stack in the `big` library's arithmetic. It also leaves out building your `Options`, which [can panic](#a-bad-option-panics).
 
 **Proved of single steps in the search**
 
@@ -257,6 +304,7 @@ That each step is run on the right fields and samples, and that the search passe
 - `candidates_tried` is the right total, whatever the clocks, the margin and the fields that never vary, and a report says so when the search stopped early.
 - A `Checker` fails just as `violations` does, asks for no other fields, and spends nothing on other categories' findings.
 - The kinds of redundancy above really are dropped.
-- The wording and JSON of findings, that strict loading refuses an unknown key, and the time that mining takes.
+- Findings have the right order, wording and JSON, and strict loading refuses an unknown key.
+- Some very large tables are mined within the tests' time limit. The times under [Limits](#limits) were only measured.
 
-Adding the package to a project proves its indexes and sums again, which can take a minute. slow/importer.sh tests that and the examples of batches, clocks and margins, and the gate doesn't run it.
+To check the package, run `stet prove` and `stet test` in this folder. `sh slow/importer.sh` adds it to a new project, and runs the examples of batches, clocks and margins there. That's slow, so the other two commands leave it out.
