@@ -307,4 +307,4 @@ That each step is run on the right fields and samples, and that the search passe
 - Findings have the right order, wording and JSON, and strict loading refuses an unknown key.
 - Some very large tables are mined within the tests' time limit. The times under [Limits](#limits) were only measured.
 
-To check the package, run `stet prove` and `stet test` in this folder. `sh slow/importer.sh` adds it to a new project, and runs the examples of batches, clocks and margins there. That's slow, so the other two commands leave it out.
+To check the package, run `stet prove` and `stet test` in this folder. `sh slow/importer.sh` adds it to a new project, and runs this page's four example programs there. That's slow, so the other two commands leave it out.

@@ -57,6 +57,8 @@ run_example() {
   echo "The README's example in $1 runs."
 }
 
+# The first example's output is the README's only block of plain text.
+run_example "Using it" "$(sed -n '/^```text/,/^```$/p' "$package/README.md" | sed '1d;$d')"
 run_example Batches '7020 breaks when vendor is "V7": 7000 <= amount <= 7019 (20 samples)'
 run_example Clocks "day 461 breaks 14 <= due - issued <= 60 (12 samples)"
 run_example Margins "222 breaks 89 <= net <= 221 (12 samples)"
