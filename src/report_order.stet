@@ -45,6 +45,7 @@ pub fn in_report_order(
   orderings.sort_by(ordering => ordering.total_difference)
 
   // Copying lays them out in memory in their new order, which makes pruning a tenth faster.
+  rules.reserve(orderings.size)
   for ordering in orderings { rules.push(copy ordering.rule) }
 
   rules.sort_by(rule => {
